@@ -1,0 +1,114 @@
+// The slip that travels with an application. It holds the whole workflow, so whichever office has
+// it can tell what comes next without asking anyone.
+
+pub type OfficeName = Text
+pub type ApplicationName = Text
+
+// The first choice, and then the alternates.
+pub type Choices = List<OfficeName> where it.size > 0
+
+pub data Step {
+  name: Text,
+  offices: Choices,
+  undo: Text?,  // The action that takes the step back. An irreversible step has none.
+}
+
+pub type Direction = perform | undo
+
+// One piece of work for one office. `step` is a position in the slip's steps.
+pub data Task { direction: Direction, step: Size, office: OfficeName }
+
+pub type Status = traveling(Task) | waiting_for_person | completed | unwound
+
+pub type Slip {
+  pub readonly application: ApplicationName,
+  pub readonly steps: List<Step>,
+  pub readonly holder: OfficeName,
+  // Goes up with every change, so that a repeated offer can be told from a new one.
+  pub readonly serial: Int = 1,
+  // The office that did each finished step, which is the only one that can undo it.
+  pub readonly done_by: List<OfficeName> = [],
+  // How many offices have refused the first unfinished step.
+  pub readonly refusals: Size = 0,
+  // How many finished steps have been undone, counting back from the last.
+  pub readonly undone: Size = 0,
+  pub readonly is_undo_refused: Bool = false,
+}
+  claim @undone <= @done_by.size <= @steps.size
+  claim has_irreversible_last(@steps)
+
+  // Unwinding begins only once every office has refused a step, and if all before it can be undone.
+  claim if @undone > 0 or @is_undo_refused {
+    @done_by.size < @steps.size
+      and @refusals >= @steps[@done_by.size].offices.size
+      and every i in 0..@done_by.size { @steps[i].undo is not none }
+  }
+
+pub spec fn has_irreversible_last(steps: [Step]) -> Bool {
+  every later in 0..steps.size {
+    every earlier in 0..later { steps[earlier].undo is not none or steps[later].undo is none }
+  }
+}
+
+// Moves the irreversible steps to the end, and otherwise keeps the order.
+fn in_safe_order(steps: [Step]) -> List<Step> {
+  claim has_irreversible_last(result)
+  claim is_permutation(result, steps)
+
+  steps.sorted_by(step => step.undo is none)
+}
+
+pub fn Slip.new(application: Str, steps: [Step], holder: Str) -> Slip {
+  claim is_permutation(result.steps, steps)
+
+  Slip { application, steps: in_safe_order(steps), holder }
+}
+
+pub fn Slip.status(self) -> Status {
+  done = @done_by.size
+  if done == @steps.size { return :completed }
+  if @steps[done].offices.get(@refusals) is some(office) {
+    return :traveling(Task { direction: :perform, step: done, office })
+  }
+
+  // Every office has refused the next step.
+  if @undone == done { return :unwound }
+  last = done - @undone - 1
+  if @steps[last].undo is none or @is_undo_refused { return :waiting_for_person }
+  :traveling(Task { direction: :undo, step: last, office: @done_by[last] })
+}
+
+// The slip once the office that was asked has done its task, and so has become the holder.
+pub fn Slip.after_acceptance(self) -> Slip {
+  :traveling(task) = @status() else panic("only a traveling slip can be accepted")
+  match task.direction {
+    :perform => Slip {
+      ..self,
+      serial: @serial + 1,
+      holder: task.office,
+      done_by: @done_by + [task.office],
+      refusals: 0,
+    }
+    :undo => Slip { ..self, serial: @serial + 1, holder: task.office, undone: @undone + 1 }
+  }
+}
+
+// The slip once its holder has heard that the office that was asked refuses.
+pub fn Slip.after_refusal(self) -> Slip {
+  :traveling(task) = @status() else panic("only a traveling slip can be refused")
+  match task.direction {
+    :perform => Slip { ..self, serial: @serial + 1, refusals: @refusals + 1 }
+    :undo => Slip { ..self, serial: @serial + 1, is_undo_refused: true }
+  }
+}
+
+// The slip once a person has said to ask again for what was refused.
+pub fn Slip.after_resuming(self) -> Slip {
+  require @status() is :waiting_for_person
+
+  if @is_undo_refused {
+    return Slip { ..self, serial: @serial + 1, is_undo_refused: false }
+  }
+
+  Slip { ..self, serial: @serial + 1, refusals: 0 }
+}
