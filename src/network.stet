@@ -1,0 +1,96 @@
+// The offices and the messages between them, with no clock. The caller may deliver, lose or
+// duplicate any message, in any order, and chooses each office's verdict. To the network, a crash
+// is just the loss of some messages, since an office saves before it sends.
+import ./office { Event, Message, OfferId, Office, Verdict }
+import ./slip { ApplicationName, OfficeName, Slip, Step, Task }
+
+pub type MessageId = Int
+
+// What an onlooker has seen of one application. No office can read it.
+pub data Journey {
+  slip: Slip,             // the newest that any office has saved
+  work: List<Task> = [],  // all that any office has done or undone, in order
+}
+
+pub data Outcome { event: Event, sent: List<MessageId> }
+
+type Mail { in_flight: Map<MessageId, Message> = Map(), next_id: MessageId = 0 }
+
+pub type Network {
+  pub readonly offices: Map<OfficeName, Office>,
+  pub readonly journeys: Map<ApplicationName, Journey> = Map(),
+  mail: Mail = Mail {},
+}
+
+pub fn Network.new(office_names: [OfficeName]) -> Network {
+  var offices = Map<OfficeName, Office>()
+  for name in office_names { offices[name] = Office(name) }
+  Network { offices }
+}
+
+pub fn Network.message(self, id: MessageId) -> read Message { @mail.in_flight[id] }
+
+pub fn Network.submit(edit self, application: Str, steps: [Step], office: Str) -> Outcome {
+  require not @journeys.has(application)
+
+  reaction = @offices[office].take_in(application, steps)
+  observe(edit @journeys, reaction.event)
+  Outcome { event: reaction.event, sent: @mail.post_all(reaction.messages) }
+}
+
+// `verdict` is the recipient's, if the message is an offer that it hasn't seen.
+pub fn Network.deliver(edit self, id: MessageId, verdict: Verdict) -> Outcome {
+  message = @mail.remove(id)
+  reaction = match message.body {
+    :offer(slip) => @offices[message.to].receive_offer(slip, verdict)
+    :answer(offer, answer) => @offices[message.to].receive_answer(offer, answer)
+  }
+
+  observe(edit @journeys, reaction.event)
+  Outcome { event: reaction.event, sent: @mail.post_all(reaction.messages) }
+}
+
+// Returns none if the application isn't waiting for a person at that office.
+pub fn Network.resume(edit self, application: Str, office: Str) -> Outcome? {
+  reaction = try @offices[office].resume(application)
+  observe(edit @journeys, reaction.event)
+  Outcome { event: reaction.event, sent: @mail.post_all(reaction.messages) }
+}
+
+pub fn Network.repeat_offer(edit self, office: Str, offer: OfferId) -> List<MessageId> {
+  @mail.post_all(@offices[office].repeat_offer(offer))
+}
+
+pub fn Network.lose(edit self, id: MessageId) { _ = @mail.remove(id) }
+
+pub fn Network.duplicate(edit self, id: MessageId) -> MessageId { @mail.post(@mail.in_flight[id]) }
+
+fn observe(edit journeys: Map<ApplicationName, Journey>, event: Event) {
+  match event {
+    :took_in(slip) => journeys[slip.application] = Journey { slip }
+    :accepted(task, slip) => {
+      edit journey = journeys[slip.application]
+      journey.slip = slip
+      journey.work.push(task)
+    }
+    :heard_refusal(slip) | :resumed(slip) => journeys[slip.application].slip = slip
+    :refused(_) | :answered_again(_) | :dropped_copy | :ignored_answer => {}
+  }
+}
+
+fn Mail.post(edit self, take message: Message) -> MessageId {
+  id = @next_id
+  @next_id += 1
+  @in_flight[id] = message
+  id
+}
+
+fn Mail.post_all(edit self, messages: [Message]) -> List<MessageId> {
+  var ids = List<MessageId>()
+  for message in messages { ids.push(@post(message)) }
+  ids
+}
+
+fn Mail.remove(edit self, id: MessageId) -> Message {
+  @in_flight.swap_remove(id) else panic("a message leaves the network only once")
+}

@@ -1,0 +1,75 @@
+import ./office { offer_id }
+import ./samples { inspect, perform, permit, publish, reserve, undo }
+
+const office_names: List<Text> = ["desk", "registry", "annex", "fire", "permits", "gazette"]
+
+// Delivers the oldest message until there's none. Only the named office refuses.
+fn Network.settle(edit self, refuser: Str = "") {
+  while @mail.in_flight.keys().min() is some(id) {
+    _ = @deliver(id, if @message(id).to == refuser { :refused } else { :accepted })
+  }
+}
+
+fn Network.repeat_offers(edit self, office: Str) {
+  for id in @offices[office].copies.map((_, slip) => offer_id(slip)) {
+    _ = @repeat_offer(office, id)
+  }
+}
+
+fn Network.keepers(self, application: Str) -> List<Text> {
+  office_names.filter(name => @offices[name].copies.has(application))
+}
+
+test "a refused permit unwinds the steps before it" {
+  var network = Network(office_names)
+  _ = network.submit("bakery", [permit(), reserve(), inspect()], "desk")
+  network.settle(refuser: "permits")
+  expect network.journeys["bakery"].work
+    == [perform(0, "registry"), perform(1, "fire"), undo(1, "fire"), undo(0, "registry")]
+  expect network.journeys["bakery"].slip.status() == :unwound
+  expect network.keepers("bakery") == ["registry"]
+}
+
+test "a late copy of a refused offer isn't taken up once the alternate has done the step" {
+  var network = Network(office_names)
+  offer = network.submit("bakery", [reserve()], "desk").sent[0]
+  late = network.duplicate(offer)
+  refusal = network.deliver(offer, :refused).sent[0]
+  second_offer = network.deliver(refusal, :accepted).sent[0]
+  _ = network.deliver(second_offer, :accepted)
+  expect network.deliver(late, :accepted).event == :answered_again(:refused)
+  expect network.journeys["bakery"].work == [perform(0, "annex")]
+}
+
+// A number picks one of the messages in flight, or one of the offices.
+type Move = accept(u8) | deliver(u8, Verdict) | lose(u8) | duplicate(u8) | repeat(u8) | resume(u8)
+
+fn Network.pick(self, number: u8) -> MessageId? {
+  ids = @mail.in_flight.keys()
+  if ids.is_empty() { none } else { ids[Int(number) % ids.size] }
+}
+
+fn Network.play(edit self, move: Move) {
+  match move {
+    :accept(number) => _ = @deliver(@pick(number) else return, :accepted)
+    :deliver(number, verdict) => _ = @deliver(@pick(number) else return, verdict)
+    :lose(number) => @lose(@pick(number) else return)
+    :duplicate(number) => _ = @duplicate(@pick(number) else return)
+    :repeat(number) => @repeat_offers(office_names[Int(number) % office_names.size])
+    :resume(number) => _ = @resume("bakery", office_names[Int(number) % office_names.size])
+  }
+}
+
+test "after any disorder, two slips come to rest with one copy each" (moves: List<Move>) {
+  var network = Network(office_names)
+  _ = network.submit("bakery", [permit(), publish()], "desk")
+  _ = network.submit("cafe", [reserve(), inspect(), permit()], "registry")
+  for move in moves { network.play(move) }
+  for name in office_names { network.repeat_offers(name) }
+  network.settle()
+
+  for application, journey in network.journeys {
+    expect journey.slip.status() is not :traveling(_)
+    expect network.keepers(application) == [journey.slip.holder]
+  }
+}
