@@ -1,7 +1,9 @@
 // The offices and the messages between them, with no clock. The caller may deliver, lose or
 // duplicate any message, in any order, and chooses each office's verdict. To the network, a crash
 // is just the loss of some messages, since an office saves before it sends.
-import ./office { Event, Message, OfferId, Office, Verdict }
+part guarantees
+
+import ./office { Event, Message, OfferId, Office, Verdict, offer_id }
 import ./slip { ApplicationName, OfficeName, Slip, Step, Task }
 
 pub type MessageId = Int
@@ -21,6 +23,22 @@ pub type Network {
   pub readonly journeys: Map<ApplicationName, Journey> = Map(),
   mail: Mail = Mail {},
 }
+  // No application is lost.
+  claim every application, journey in @journeys { is_kept(application, journey.slip, @offices) }
+
+  // There may be several copies, but only the newest can move, so an application never forks.
+  claim every name, office in @offices { office.name == name }
+  claim every _, office in @offices {
+    every _, slip in office.copies { is_newest_or_accepted(slip, @offices, @journeys) }
+  }
+  claim every name, office in @offices {
+    every id, verdict in office.answers { is_past_or_refusal(id, verdict, name, @journeys) }
+  }
+  claim has_one_answer_per_offer(@offices)
+  claim every _, message in @mail.in_flight { is_genuine(message, @offices, @journeys) }
+
+  // An answer is definite: no office ever changes or forgets one.
+  claim every method { keeps_answers(old @offices, @offices) }
 
 pub fn Network.new(office_names: [OfficeName]) -> Network {
   var offices = Map<OfficeName, Office>()
@@ -47,6 +65,10 @@ pub fn Network.deliver(edit self, id: MessageId, verdict: Verdict) -> Outcome {
   }
 
   observe(edit @journeys, reaction.event)
+  prove keeps_answers(old @offices, @offices)
+  prove every _, other in @mail.in_flight { is_genuine(other, old @offices, old @journeys) }
+  prove every _, other in @mail.in_flight { is_genuine(other, @offices, @journeys) }
+  prove every sent in reaction.messages { is_genuine(sent, @offices, @journeys) }
   Outcome { event: reaction.event, sent: @mail.post_all(reaction.messages) }
 }
 
@@ -86,6 +108,10 @@ fn Mail.post(edit self, take message: Message) -> MessageId {
 }
 
 fn Mail.post_all(edit self, messages: [Message]) -> List<MessageId> {
+  claim every id, message in @in_flight {
+    (old @in_flight).get(id) == message or messages.has(message)
+  }
+
   var ids = List<MessageId>()
   for message in messages { ids.push(@post(message)) }
   ids

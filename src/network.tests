@@ -1,4 +1,3 @@
-import ./office { offer_id }
 import ./samples { inspect, perform, permit, publish, reserve, undo }
 
 const office_names: List<Text> = ["desk", "registry", "annex", "fire", "permits", "gazette"]

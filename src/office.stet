@@ -30,6 +30,9 @@ pub type Office {
   // These are never forgotten, since a repeat of an offer can arrive at any later time.
   pub readonly answers: Map<OfferId, Verdict> = Map(),
 }
+  claim every application, slip in @copies {
+    slip.application == application and slip.holder == @name
+  }
 
 pub fn offer_id(slip: Slip) -> OfferId {
   OfferId { application: slip.application, serial: slip.serial }
@@ -51,6 +54,8 @@ pub fn Office.take_in(edit self, application: Str, steps: [Step]) -> Reaction {
 
 // `verdict` is what the office thinks of the task today. It only counts if the offer is new.
 pub fn Office.receive_offer(edit self, slip: Slip, verdict: Verdict) -> Reaction {
+  proved require slip.status() is :traveling(asked) and asked.office == @name
+
   :traveling(task) = slip.status() else panic("only a traveling slip is offered")
   id = offer_id(slip)
 
