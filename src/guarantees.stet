@@ -1,68 +1,87 @@
-// The terms in which the network's claims are stated.
+// What an applicant can rely on, in every state that the network can reach.
 part of network
 
-type Offices = Map<OfficeName, Office>
-type Journeys = Map<ApplicationName, Journey>
-
-spec fn saved_answer(offices: Offices, name: OfficeName, id: OfferId) -> Verdict? {
-  (try offices.get(name)).answers.get(id)
-}
-
-spec fn keeps_answers(before: Offices, after: Offices) -> Bool {
-  every name, office in before {
-    every id, verdict in office.answers { saved_answer(after, name, id) == verdict }
+spec fn has_done(work: [Task], before: Int, direction: Direction, step: Int) -> Bool {
+  any at, task in work {
+    at < before and task.direction == direction and task.step == step
   }
 }
 
-spec fn is_bound_for(slip: Slip, name: OfficeName) -> Bool {
-  slip.status() is :traveling(task) and task.office == name
+spec fn is_irreversible(task: Task, steps: [Step]) -> Bool {
+  steps.get(task.step) is some(step) and step.undo is none
 }
 
-spec fn is_newest(slip: Slip, journeys: Journeys) -> Bool {
-  journeys.get(slip.application) is some(journey) and journey.slip == slip
+pub proof fn nothing_is_done_or_undone_twice(
+  network: Network,
+  application: Text,
+  a: Size,
+  b: Size,
+) {
+  require network.journeys.has(application)
+
+  spec work = network.journeys[application].work
+
+  require a < b < work.size
+
+  claim work[a].step != work[b].step or work[a].direction != work[b].direction
 }
 
-spec fn is_kept(application: ApplicationName, slip: Slip, offices: Offices) -> Bool {
-  offices.get(slip.holder) is some(office) and office.copies.get(application) == slip
-}
+// An undo is by the office that did the step, and comes after the undo of each later step.
+pub proof fn steps_are_undone_in_reverse(network: Network, application: Text, at: Size) {
+  require network.journeys.has(application)
 
-spec fn is_past(id: OfferId, journeys: Journeys) -> Bool {
-  journeys.get(id.application) is some(journey) and id.serial < journey.slip.serial
-}
+  spec work = network.journeys[application].work
 
-spec fn is_newest_or_accepted(slip: Slip, offices: Offices, journeys: Journeys) -> Bool {
-  if is_newest(slip, journeys) { return true }
-  is_past(offer_id(slip), journeys)
-    and slip.status() is :traveling(task)
-    and saved_answer(offices, task.office, offer_id(slip)) == :accepted
-}
+  require at < work.size and work[at].direction is :undo
 
-// Accepting makes a newer slip, so the only answer that the newest can have is a refusal.
-spec fn is_past_or_refusal(
-  id: OfferId,
-  verdict: Verdict,
-  by: OfficeName,
-  journeys: Journeys,
-) -> Bool {
-  if is_past(id, journeys) { return true }
-  journey = journeys.get(id.application) else return false
-  id.serial == journey.slip.serial and verdict is :refused and is_bound_for(journey.slip, by)
-}
+  claim any earlier in 0..at { work[earlier] == Task { ..work[at], direction: :perform } }
+  claim every task in work {
+    if task.step > work[at].step { has_done(work, at, :undo, task.step) }
+  }
 
-spec fn has_one_answer_per_offer(offices: Offices) -> Bool {
-  every name, office in offices {
-    every other_name, other in offices {
-      every id, _ in office.answers { name == other_name or not other.answers.has(id) }
-    }
+  done = network.journeys[application].slip.done_by.size
+  prove work[work[at].step] == Task { ..work[at], direction: :perform }
+  prove every task in work {
+    if task.step > work[at].step { work[2 * done - 1 - task.step].step == task.step }
   }
 }
 
-// An offer is either current or already answered, and an answer is one that its sender has saved.
-spec fn is_genuine(message: Message, offices: Offices, journeys: Journeys) -> Bool {
-  match message.body {
-    :offer(slip) => is_bound_for(slip, message.to)
-      and (is_newest(slip, journeys)
-        or saved_answer(offices, message.to, offer_id(slip)) is not none)
-    :answer(id, verdict) => saved_answer(offices, message.from, id) == verdict
+// Every reversible step was done before an irreversible one, and then nothing is ever undone.
+pub proof fn an_irreversible_step_is_final(network: Network, application: Text, at: Size) {
+  require network.journeys.has(application)
+
+  spec slip = network.journeys[application].slip
+  spec work = network.journeys[application].work
+
+  require at < work.size and is_irreversible(work[at], slip.steps)
+
+  claim every position, step in slip.steps {
+    if step.undo is not none { has_done(work, at, :perform, position) }
   }
+
+  claim every task in work { task.direction is :perform }
+  claim slip.status() is :traveling(Task { direction: :perform, .. })
+    | :waiting_for_person
+    | :completed
+
+  prove every position in 0..slip.done_by.size { work[position].step == position }
+}
+
+// "Completed" means that every step stands, and "unwound" that none does.
+pub proof fn an_ending_is_true(network: Network, application: Text, step: Size) {
+  require network.journeys.has(application)
+
+  spec slip = network.journeys[application].slip
+  spec work = network.journeys[application].work
+
+  require step < slip.steps.size
+
+  spec stands =
+    has_done(work, work.size, :perform, step) and not has_done(work, work.size, :undo, step)
+  claim if slip.status() is :completed { stands }
+  claim if slip.status() is :unwound { not stands }
+
+  done = slip.done_by.size
+  prove if step < done { work[step].step == step }
+  prove if step < done and slip.undone == done { work[2 * done - 1 - step].step == step }
 }

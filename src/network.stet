@@ -1,10 +1,10 @@
 // The offices and the messages between them, with no clock. The caller may deliver, lose or
 // duplicate any message, in any order, and chooses each office's verdict. To the network, a crash
 // is just the loss of some messages, since an office saves before it sends.
-part guarantees
+part invariants, guarantees
 
 import ./office { Event, Message, OfferId, Office, Verdict, offer_id }
-import ./slip { ApplicationName, OfficeName, Slip, Step, Task }
+import ./slip { ApplicationName, Direction, OfficeName, Slip, Step, Task }
 
 pub type MessageId = Int
 
@@ -37,6 +37,19 @@ pub type Network {
   claim has_one_answer_per_offer(@offices)
   claim every _, message in @mail.in_flight { is_genuine(message, @offices, @journeys) }
 
+  // The slip tells the truth about what the offices have done, and about who has refused.
+  claim every _, journey in @journeys { lists_work(journey.slip, journey.work) }
+  claim every _, journey in @journeys { has_real_refusals(journey.slip, @offices) }
+  claim every _, office in @offices {
+    every _, slip in office.copies { has_real_refusals(slip, @offices) }
+  }
+  claim every _, message in @mail.in_flight {
+    if message.body is :offer(slip) { has_real_refusals(slip, @offices) }
+  }
+
+  // No application is forgotten, has its steps changed, or loses part of its history.
+  claim every method { keeps_history(old @journeys, @journeys) }
+
   // An answer is definite: no office ever changes or forgets one.
   claim every method { keeps_answers(old @offices, @offices) }
 
@@ -50,6 +63,7 @@ pub fn Network.message(self, id: MessageId) -> read Message { @mail.in_flight[id
 
 pub fn Network.submit(edit self, application: Str, steps: [Step], office: Str) -> Outcome {
   require not @journeys.has(application)
+  claim @journeys.get(application) is some(journey) and is_permutation(journey.slip.steps, steps)
 
   reaction = @offices[office].take_in(application, steps)
   observe(edit @journeys, reaction.event)
@@ -59,6 +73,8 @@ pub fn Network.submit(edit self, application: Str, steps: [Step], office: Str) -
 // `verdict` is the recipient's, if the message is an offer that it hasn't seen.
 pub fn Network.deliver(edit self, id: MessageId, verdict: Verdict) -> Outcome {
   message = @mail.remove(id)
+  prove is_genuine(message, @offices, @journeys)
+  prove if message.body is :answer(offer, :accepted) { is_past(offer, @journeys) }
   reaction = match message.body {
     :offer(slip) => @offices[message.to].receive_offer(slip, verdict)
     :answer(offer, answer) => @offices[message.to].receive_answer(offer, answer)
@@ -66,6 +82,14 @@ pub fn Network.deliver(edit self, id: MessageId, verdict: Verdict) -> Outcome {
 
   observe(edit @journeys, reaction.event)
   prove keeps_answers(old @offices, @offices)
+  prove if reaction.event is :heard_refusal(next) { has_real_refusals(next, old @offices) } by {
+    if message.body is :answer(offer, _) {
+      one_more_refusal((old @journeys)[offer.application].slip, old @offices)
+    }
+  }
+
+  prove if reaction.event is :accepted(_, next) { has_real_refusals(next, old @offices) }
+  prove every _, journey in @journeys { has_real_refusals(journey.slip, old @offices) }
   prove every _, other in @mail.in_flight { is_genuine(other, old @offices, old @journeys) }
   prove every _, other in @mail.in_flight { is_genuine(other, @offices, @journeys) }
   prove every sent in reaction.messages { is_genuine(sent, @offices, @journeys) }

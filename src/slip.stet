@@ -35,6 +35,7 @@ pub type Slip {
   pub readonly is_undo_refused: Bool = false,
 }
   claim @undone <= @done_by.size <= @steps.size
+  claim @refusals < @serial
   claim has_irreversible_last(@steps)
 
   // Unwinding begins only once every office has refused a step, and if all before it can be undone.
