@@ -1,0 +1,103 @@
+// Reads a script, whose lines README.md describes. A name has to be declared before it's used.
+import ./line { Line }
+import ./slip { ApplicationName, OfficeName, Step }
+
+// A stalled slip is offered again at a steady rate, so the length of a trace follows from this.
+const max_number = 1_000_000
+
+pub type Tick = Int
+
+// Something that happens at a set time.
+pub type Cue = submit(application: ApplicationName, office: OfficeName, steps: List<Step>)
+
+pub data Script {
+  offices: Set<OfficeName> = Set(),
+  steps: Map<Text, Step> = Map(),
+  actions: Set<Text> = Set(),  // the names of the steps, and of what undoes them
+  applications: Set<ApplicationName> = Set(),
+  cues: List<(Tick, Cue)> = [],
+}
+
+pub fn parse(text: Str) -> Script {
+  var script = Script {}
+  for index, line_text in text.trim_prefix("\u{feff}").lines() {
+    var line = Line(index + 1, line_text)
+    if line.is_finished() { continue }
+    match line.word("a command") {
+      "offices" => script.read_offices(edit line)
+      "step" => script.read_step(edit line)
+      "submit" => script.read_submit(edit line)
+      other => fail line.error("there's no command \"{other}\"")
+    }
+
+    if not line.is_finished() { fail line.expected("the end of the line") }
+  }
+
+  script
+}
+
+fn read_new_name(edit line: Line, edit names: Set<Text>, kind: Str) -> Text {
+  name = line.word("the {kind}'s name")
+  if names.has(name) { fail line.error("the name \"{name}\" is already taken") }
+  names.add(name)
+  name
+}
+
+fn read_known_name(edit line: Line, names: Set<Text>, kind: Str) -> Text {
+  name = line.word("the {kind}'s name")
+  if not names.has(name) { fail line.error("no {kind} \"{name}\" has been declared") }
+  name
+}
+
+fn Script.read_office(self, edit line: Line) -> OfficeName {
+  read_known_name(edit line, @offices, "office")
+}
+
+fn read_tick(edit line: Line) -> Tick { line.whole_number(0, max_number) }
+
+// offices NAME...
+fn Script.read_offices(edit self, edit line: Line) {
+  loop {
+    _ = read_new_name(edit line, edit @offices, "office")
+    if line.is_finished() { return }
+  }
+}
+
+// step NAME by OFFICE [or OFFICE]... (undo NAME | irreversible)
+fn Script.read_step(edit self, edit line: Line) {
+  name = read_new_name(edit line, edit @actions, "step")
+  line.keyword("by")
+  var offices: List<OfficeName> = [@read_office(edit line)]
+  while line.skip("or") {
+    office = @read_office(edit line)
+    if offices.has(office) { fail line.error("\"{office}\" is listed twice") }
+    offices.push(office)
+  }
+
+  undo: Text? = if line.skip("undo") {
+    read_new_name(edit line, edit @actions, "undo")
+  } else if line.skip("irreversible") {
+    none
+  } else {
+    fail line.expected(`"or", "undo" or "irreversible"`)
+  }
+
+  @steps[name] = Step { name, offices, undo }
+}
+
+// submit APPLICATION to OFFICE [at TICK] for STEP...
+fn Script.read_submit(edit self, edit line: Line) {
+  application = read_new_name(edit line, edit @applications, "application")
+  line.keyword("to")
+  office = @read_office(edit line)
+  tick = if line.skip("at") { read_tick(edit line) } else { 0 }
+  line.keyword("for")
+  var steps = Map<Text, Step>()
+  while steps.is_empty() or not line.is_finished() {
+    name = line.word("the step's name")
+    if steps.has(name) { fail line.error("\"{name}\" is listed twice") }
+    steps[name] = @steps.get(name) else fail line.error("no step \"{name}\" has been declared")
+  }
+
+  @cues.push((tick, :submit(application, office, steps.values())))
+}

@@ -1,0 +1,42 @@
+const header = """
+  offices desk registry annex  # a comment
+
+  step reserve by registry or annex undo release
+  step permit by desk irreversible
+  submit bakery to desk at 3 for permit reserve
+  """
+
+// What's wrong with a line that comes after the header.
+fn problem(line: Str) -> Text {
+  _ = parse("{header}\n{line}") catch e { return "{e.line_number}: {e.problem}" }
+  "nothing"
+}
+
+test "a script declares offices and steps, and submits applications" {
+  reserve = Step { name: "reserve", offices: ["registry", "annex"], undo: "release" }
+  permit = Step { name: "permit", offices: ["desk"], undo: none }
+  expect parse(header).cues == [(3, :submit("bakery", "desk", [permit, reserve]))]
+}
+
+test "a script from Windows reads the same" {
+  expect parse("\u{feff}" + header.replace("\n", "\r\n")) == parse(header)
+}
+
+test problem {
+  "fly away"                              => `6: there's no command "fly"`
+  "offices"                               => "6: expected the office's name, but found the end of the line"
+  "offices fire desk"                     => `6: the name "desk" is already taken`
+  "offices a\u{1b}b"                      => "6: a word has a character that can't be printed"
+  "step pay by bank undo refund"          => `6: no office "bank" has been declared`
+  "step pay by desk or desk"              => `6: "desk" is listed twice`
+  "step pay by desk annex"                => `6: expected "or", "undo" or "irreversible", but found "annex"`
+  "step pay by desk undo release"         => `6: the name "release" is already taken`
+  "step pay by desk irreversible now"     => `6: expected the end of the line, but found "now"`
+  "submit bakery to desk for permit"      => `6: the name "bakery" is already taken`
+  "submit cafe desk"                      => `6: expected "to", but found "desk"`
+  "submit cafe to desk for"               => "6: expected the step's name, but found the end of the line"
+  "submit cafe to desk for release"       => `6: no step "release" has been declared`
+  "submit cafe to desk for permit permit" => `6: "permit" is listed twice`
+  "submit cafe to desk at -1"             => `6: expected a number from 0 to 1000000, but found "-1"`
+  "submit cafe to desk at 1000001"        => `6: expected a number from 0 to 1000000, but found "1000001"`
+}
