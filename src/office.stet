@@ -38,6 +38,14 @@ pub fn offer_id(slip: Slip) -> OfferId {
   OfferId { application: slip.application, serial: slip.serial }
 }
 
+// The offer that a message makes or answers.
+pub fn Message.offer(self) -> OfferId {
+  match @body {
+    :offer(slip) => offer_id(slip)
+    :answer(id, _) => id
+  }
+}
+
 // The offer that passes a slip on, if it has somewhere to go.
 fn onward_offers(slip: Slip) -> List<Message> {
   :traveling(task) = slip.status() else return []

@@ -79,6 +79,15 @@ pub fn Slip.status(self) -> Status {
   :traveling(Task { direction: :undo, step: last, office: @done_by[last] })
 }
 
+// The name of the step, or of what undoes it.
+pub fn Slip.action(self, task: Task) -> Str {
+  step = @steps[task.step]
+  match task.direction {
+    :perform => step.name
+    :undo => step.undo else panic("an irreversible step is never undone")
+  }
+}
+
 // The slip once the office that was asked has done its task, and so has become the holder.
 pub fn Slip.after_acceptance(self) -> Slip {
   :traveling(task) = @status() else panic("only a traveling slip can be accepted")

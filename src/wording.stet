@@ -1,0 +1,82 @@
+// The words of the trace and of the summary.
+import ./network { Journey }
+import ./office { Event, Message }
+import ./slip { Direction, Slip, Task }
+
+// What an office did about a message.
+pub fn receipt(message: Message, event: Event) -> Text {
+  serial = message.offer().serial
+  match (message.body, event) {
+    (_, :accepted(task, slip)) => {
+      step = slip.steps[task.step].name
+      match task.direction {
+        :perform => "accepts slip {serial} and does {step}"
+        :undo => "accepts slip {serial} and undoes {step} with {slip.action(task)}"
+      }
+    }
+    (:offer(slip), :refused(task)) => "refuses slip {serial} for {slip.action(task)}"
+    (_, :answered_again(verdict)) => "has already {verdict.name} slip {serial}, and says so again"
+    (_, :dropped_copy) => "hears that {message.from} accepted slip {serial}, and drops its copy"
+    (_, :heard_refusal(_)) => "hears that {message.from} refused slip {serial}"
+    (_, :ignored_answer) => "ignores a late answer from {message.from} about slip {serial}"
+    else => panic("that event doesn't come from that kind of message")
+  }
+}
+
+pub fn offering(slip: Slip) -> Text {
+  :traveling(task) = slip.status() else panic("only a traveling slip is offered")
+  recipient = if task.office == slip.holder { "itself" } else { task.office[..] }
+  "offers slip {slip.serial} to {recipient} for {slip.action(task)}"
+}
+
+pub fn saving(slip: Slip) -> Text {
+  contents = match slip.status() {
+    :completed => "completed"
+    :unwound => "unwound"
+    :traveling(task) => route(slip, task.direction)
+    :waiting_for_person =>
+      "waiting for a person; " + route(slip, if slip.is_undo_refused { :undo } else { :perform })
+  }
+
+  "saves slip {slip.serial} [{contents}]"
+}
+
+// The remaining steps, and how to undo those that stand.
+fn route(slip: Slip, direction: Direction) -> Text {
+  remaining = slip.steps[slip.done_by.size..].map(step => step.name[..]).join(", ")
+  var undos = List<Text>()
+  for step in reverse 0..slip.done_by.size - slip.undone {
+    undo = slip.steps[step].undo else return "to do: {remaining}; no way back"
+    undos.push("{undo} at {slip.done_by[step]}")
+  }
+
+  way_back = undos.join(", ")
+  if direction is :undo { return "unwinding: {way_back}" }
+  if undos.is_empty() { "to do: {remaining}" } else { "to do: {remaining}; way back: {way_back}" }
+}
+
+// How an application ended, and then a line for each piece of work that was done on it.
+pub fn summary(journey: Journey) -> Text {
+  slip = journey.slip
+  var text = "{slip.application}: {ending(slip)}\n"
+  for task in journey.work { text.add("  {slip.action(task)} by {task.office}\n") }
+  text
+}
+
+fn ending(slip: Slip) -> Text {
+  match slip.status() {
+    :completed => "completed"
+    :unwound => "unwound, since {refused_work(slip)} was refused"
+    :waiting_for_person =>
+      "waiting for a person at {slip.holder}, since {refused_work(slip)} was refused"
+    :traveling(task) =>
+      "stuck at {slip.holder}, with no answer from {task.office} about {slip.action(task)}"
+  }
+}
+
+// What brought a slip to a halt.
+fn refused_work(slip: Slip) -> Text {
+  done = slip.done_by.size
+  if not slip.is_undo_refused { return slip.steps[done].name }
+  "undoing {slip.steps[done - slip.undone - 1].name}"
+}
