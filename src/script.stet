@@ -1,4 +1,5 @@
 // Reads a script, whose lines README.md describes. A name has to be declared before it's used.
+import ./faults { Effect, Fault, Filter }
 import ./line { Line }
 import ./slip { ApplicationName, OfficeName, Step }
 
@@ -8,7 +9,7 @@ const max_number = 1_000_000
 pub type Tick = Int
 
 // Something that happens at a set time.
-pub type Cue = submit(application: ApplicationName, office: OfficeName, steps: List<Step>)
+pub type Cue = submit(ApplicationName, OfficeName, List<Step>) | resume(ApplicationName)
 
 pub data Script {
   offices: Set<OfficeName> = Set(),
@@ -16,6 +17,7 @@ pub data Script {
   actions: Set<Text> = Set(),  // the names of the steps, and of what undoes them
   applications: Set<ApplicationName> = Set(),
   cues: List<(Tick, Cue)> = [],
+  faults: List<Fault> = [],
 }
 
 pub fn parse(text: Str) -> Script {
@@ -27,6 +29,8 @@ pub fn parse(text: Str) -> Script {
       "offices" => script.read_offices(edit line)
       "step" => script.read_step(edit line)
       "submit" => script.read_submit(edit line)
+      "resume" => script.read_resume(edit line)
+      "refuse" => script.read_refuse(edit line)
       other => fail line.error("there's no command \"{other}\"")
     }
 
@@ -53,6 +57,11 @@ fn Script.read_office(self, edit line: Line) -> OfficeName {
   read_known_name(edit line, @offices, "office")
 }
 
+fn Script.read_application(self, edit line: Line) -> ApplicationName {
+  read_known_name(edit line, @applications, "application")
+}
+
+fn read_count(edit line: Line) -> Int { line.whole_number(1, max_number) }
 fn read_tick(edit line: Line) -> Tick { line.whole_number(0, max_number) }
 
 // offices NAME...
@@ -100,4 +109,46 @@ fn Script.read_submit(edit self, edit line: Line) {
   }
 
   @cues.push((tick, :submit(application, office, steps.values())))
+}
+
+// resume APPLICATION at TICK
+fn Script.read_resume(edit self, edit line: Line) {
+  application = @read_application(edit line)
+  line.keyword("at")
+  @cues.push((read_tick(edit line), :resume(application)))
+}
+
+// refuse ACTION [by OFFICE] [FILTER]...
+fn Script.read_refuse(edit self, edit line: Line) {
+  action = read_known_name(edit line, @actions, "step or undo")
+  to: OfficeName? = if line.skip("by") { @read_office(edit line) } else { none }
+  filter = @read_filter(edit line, Filter { action, to })
+  @add_fault(line, :refuse, filter)
+}
+
+fn Script.add_fault(edit self, line: Line, effect: Effect, take filter: Filter) {
+  @faults.push(Fault { line_number: line.number, effect, filter })
+}
+
+// Adds to what the start of the line has said. Each part can be given once, in any order.
+fn Script.read_filter(self, edit line: Line, take filter: Filter) -> Filter {
+  loop {
+    if filter.from is none and line.skip("from") {
+      filter.from = @read_office(edit line)
+    } else if filter.to is none and line.skip("to") {
+      filter.to = @read_office(edit line)
+    } else if filter.application is none and line.skip("for") {
+      filter.application = @read_application(edit line)
+    } else if filter.serial is none and line.skip("slip") {
+      filter.serial = read_count(edit line)
+    } else if filter.since is none and line.skip("since") {
+      filter.since = read_tick(edit line)
+    } else if filter.until is none and line.skip("until") {
+      filter.until = read_tick(edit line)
+    } else if filter.times is none and line.skip("times") {
+      filter.times = read_count(edit line)
+    } else {
+      return filter
+    }
+  }
 }

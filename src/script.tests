@@ -23,6 +23,10 @@ test "a script from Windows reads the same" {
 }
 
 test problem {
+  "resume cafe at 3"                      => `6: no application "cafe" has been declared`
+  "refuse pay"                            => `6: no step or undo "pay" has been declared`
+  "refuse release times 0"                => `6: expected a number from 1 to 1000000, but found "0"`
+  "refuse permit until 5 until 6"         => `6: expected the end of the line, but found "until"`
   "fly away"                              => `6: there's no command "fly"`
   "offices"                               => "6: expected the office's name, but found the end of the line"
   "offices fire desk"                     => `6: the name "desk" is already taken`

@@ -1,9 +1,11 @@
 // Plays a script on the network, and traces what happens. It decides when messages arrive, but
 // never where a slip goes.
 import ./agenda { Agenda }
+import ./faults { Faults }
 import ./network { MessageId, Network }
-import ./office { Event }
+import ./office { Event, Message, Verdict }
 import ./script { Cue, Script }
+import ./slip { OfficeName, Step }
 import ./wording
 
 const travel_ticks = 1
@@ -12,6 +14,7 @@ type Job = cue(Cue) | arrival(MessageId)
 
 type Simulation {
   network: Network,
+  faults: Faults,
   agenda: Agenda<Job> = Agenda(),
   application_width: Int,
   office_width: Int,
@@ -30,6 +33,10 @@ pub fn run<E>(script: Script, print: fn(Str) fails E) {
   for application in script.applications {
     print("\n" + wording.summary(simulation.network.journeys[application]))
   }
+
+  for line in simulation.faults.unused_lines() {
+    print("\nThe fault on line {line} never struck.\n")
+  }
 }
 
 fn widest(names: Set<Text>) -> Int { names.map(name => name.char_count()).max() else 0 }
@@ -37,6 +44,7 @@ fn widest(names: Set<Text>) -> Int { names.map(name => name.char_count()).max() 
 fn Simulation.new(script: Script) -> Simulation {
   var simulation = Simulation {
     network: Network(script.offices.keys()),
+    faults: Faults(script.faults),
     application_width: widest(script.applications),
     office_width: widest(script.offices),
   }
@@ -47,23 +55,53 @@ fn Simulation.new(script: Script) -> Simulation {
 
 fn Simulation.perform(edit self, job: Job) {
   match job {
-    :cue(:submit(application, office, steps)) => {
-      outcome = @network.submit(application, steps, office)
-      @note(application, office, "takes in the application")
-      @note_save(outcome.event)
-      @send_all(outcome.sent)
-    }
+    :cue(:submit(application, office, steps)) => @submit(application, office, steps)
+    :cue(:resume(application)) => @resume(application)
     :arrival(id) => @deliver(id)
   }
+}
+
+fn Simulation.submit(edit self, application: Str, office: Str, steps: [Step]) {
+  outcome = @network.submit(application, steps, office)
+  @note(application, office, "takes in the application")
+  @note_save(outcome.event)
+  @send_all(outcome.sent)
+}
+
+fn Simulation.resume(edit self, application: Str) {
+  office = @waiting_at(application)
+    else return @note(application, "", "(a person finds nothing to resume)")
+
+  outcome = @network.resume(application, office) else panic("the holder has the newest slip")
+  @note(application, office, "is told by a person to try again")
+  @note_save(outcome.event)
+  @send_all(outcome.sent)
+}
+
+fn Simulation.waiting_at(self, application: Str) -> OfficeName? {
+  slip = (try @network.journeys.get(application)).slip
+  if slip.status() is :waiting_for_person { slip.holder } else { none }
 }
 
 fn Simulation.deliver(edit self, id: MessageId) {
   message = @network.message(id)
   application = message.offer().application
-  outcome = @network.deliver(id, :accepted)
+  verdict = @verdict_on(message)
+  outcome = @network.deliver(id, verdict)
   @note(application, message.to, wording.receipt(message, outcome.event))
   @note_save(outcome.event)
   @send_all(outcome.sent)
+}
+
+// An office only decides on a new offer, so no other message uses up a scripted refusal.
+fn Simulation.verdict_on(edit self, message: Message) -> Verdict {
+  is_new =
+    message.body is :offer(_) and not @network.offices[message.to].answers.has(message.offer())
+  if is_new and @faults.strike(message, @agenda.now) is some(:refuse) {
+    :refused
+  } else {
+    :accepted
+  }
 }
 
 fn Simulation.send_all(edit self, ids: [MessageId]) {

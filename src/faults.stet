@@ -1,0 +1,55 @@
+// The faults that a script injects, and the messages that they strike.
+import ./office { Message }
+import ./script { Tick }
+import ./slip { ApplicationName, OfficeName }
+
+pub type Effect = refuse
+
+// Which messages a fault can strike. A field that's none allows any.
+pub data Filter {
+  action: Text? = none,
+  from: OfficeName? = none,
+  to: OfficeName? = none,
+  application: ApplicationName? = none,
+  serial: Int? = none,
+  since: Tick? = none,
+  until: Tick? = none,
+  times: Int? = none,
+}
+
+pub data Fault { line_number: Int, effect: Effect, filter: Filter, strikes: Int = 0 }
+
+pub type Faults { scripted: List<Fault> }
+
+pub fn Faults.new(take scripted: List<Fault>) -> Faults { Faults { scripted } }
+
+// Returns the effect of the first fault that applies, and counts the strike against its `times`.
+pub fn Faults.strike(edit self, message: Message, now: Tick) -> Effect? {
+  for edit fault in @scripted {
+    if fault.is_active(now) and fault.filter.allows(message) {
+      fault.strikes += 1
+      return fault.effect
+    }
+  }
+
+  none
+}
+
+pub fn Faults.unused_lines(self) -> List<Int> {
+  @scripted.filter(fault => fault.strikes == 0).map(fault => fault.line_number)
+}
+
+fn Fault.is_active(self, now: Tick) -> Bool {
+  if @filter.since is some(since) and now < since { return false }
+  if @filter.until is some(until) and now >= until { return false }
+  @filter.times != @strikes
+}
+
+fn Filter.allows(self, message: Message) -> Bool {
+  if @from is some(from) and from != message.from { return false }
+  if @to is some(to) and to != message.to { return false }
+  if @application is some(name) and name != message.offer().application { return false }
+  if @serial is some(serial) and serial != message.offer().serial { return false }
+  action = @action else return true
+  message.body is :offer(slip) and slip.status() is :traveling(task) and slip.action(task) == action
+}

@@ -1,0 +1,79 @@
+import ./script { parse }
+
+const town = """
+  offices desk registry annex fire permits gazette
+  step reserve by registry or annex undo release
+  step inspect by fire undo cancel
+  step permit by permits irreversible
+  step publish by gazette irreversible
+  submit bakery to desk for permit reserve publish inspect
+  """
+
+const completed = "bakery: completed\n reserve by registry\n inspect by fire\n"
+  + " permit by permits\n publish by gazette"
+
+// The output of the town's script with these lines added. Each run of spaces becomes one.
+fn play(lines: [Str]) -> Text {
+  var output = ""
+  run(parse(town + "\n" + lines.join("\n")), text => output.add(text))
+  while output.contains("  ") { output = output.replace("  ", " ") }
+  output.trim_end()
+}
+
+test "a refusal sends the slip to the alternate, which later undoes the step" {
+  output = play(["refuse reserve by registry", "refuse permit"])
+  expect output.contains(" 1 bakery registry refuses slip 1 for reserve\n")
+  expect output.contains(" 2 bakery desk offers slip 2 to annex for reserve\n")
+  expect output.contains("fire saves slip 5 [unwinding: cancel at fire, release at annex]\n")
+  expect output.contains("fire offers slip 5 to itself for cancel\n")
+  expect output.contains("annex accepts slip 6 and undoes reserve with release\n")
+  expect output.ends_with("""
+    bakery: unwound, since permit was refused
+     reserve by annex
+     inspect by fire
+     cancel by fire
+     release by annex
+    """)
+}
+
+test "after the permit, a refusal waits for a person" {
+  output = play(["refuse publish"])
+  expect output.contains("permits saves slip 5 [waiting for a person; to do: publish; no way back]")
+  expect output.contains("bakery: waiting for a person at permits, since publish was refused")
+  expect play(["refuse publish times 1", "resume bakery at 20"]).ends_with(completed)
+}
+
+test "a refused undo waits for a person" {
+  expect play(["refuse permit", "refuse cancel"]).ends_with("""
+    bakery: waiting for a person at fire, since undoing inspect was refused
+     reserve by registry
+     inspect by fire
+    """)
+  resumed = play(["refuse permit times 1", "refuse cancel times 1", "resume bakery at 20"])
+  expect resumed.ends_with(" cancel by fire\n release by registry")
+}
+
+test "a person can do nothing for a slip that isn't waiting" {
+  output = play(["resume bakery at {each(0, 2, 50)}"])
+  expect output.contains("bakery (a person finds nothing to resume)")
+    and output.ends_with(completed)
+  early = play(["submit cafe to desk at 9 for reserve", "resume cafe at 1"])
+  expect early.contains(" 1 cafe (a person finds nothing to resume)")
+}
+
+// The registry offers slip 2 to the fire office, where it arrives at tick 2.
+fn strikes_inspection(filter: Str) -> Bool {
+  output = play(["submit cafe to desk for reserve", "refuse inspect {filter}"])
+  has_struck = output.contains("fire refuses")
+  expect has_struck != output.ends_with("The fault on line 8 never struck.")
+  has_struck
+}
+
+test strikes_inspection {
+  "by fire from registry for bakery slip 2 since 2 until 3" => true
+  "from desk" => false
+  "for cafe"  => false
+  "slip 1"    => false
+  "since 3"   => false
+  "until 2"   => false
+}
