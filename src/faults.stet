@@ -1,12 +1,21 @@
 // The faults that a script injects, and the messages that they strike.
-import ./office { Message }
+import ./office { Kind, Message }
 import ./script { Tick }
 import ./slip { ApplicationName, OfficeName }
 
-pub type Effect = refuse
+pub type Effect = refuse | lose | delay(Tick) | duplicate(Tick)
+
+// The points in a message's life at which a fault can strike it.
+pub type Stage = in_transit | at_decision
+
+table stage_of(effect: Effect) -> Stage {
+  :lose or :delay(_) or :duplicate(_) => :in_transit
+  :refuse                             => :at_decision
+}
 
 // Which messages a fault can strike. A field that's none allows any.
 pub data Filter {
+  kind: Kind? = none,
   action: Text? = none,
   from: OfficeName? = none,
   to: OfficeName? = none,
@@ -24,9 +33,9 @@ pub type Faults { scripted: List<Fault> }
 pub fn Faults.new(take scripted: List<Fault>) -> Faults { Faults { scripted } }
 
 // Returns the effect of the first fault that applies, and counts the strike against its `times`.
-pub fn Faults.strike(edit self, message: Message, now: Tick) -> Effect? {
+pub fn Faults.strike(edit self, stage: Stage, message: Message, now: Tick) -> Effect? {
   for edit fault in @scripted {
-    if fault.is_active(now) and fault.filter.allows(message) {
+    if stage_of(fault.effect) == stage and fault.is_active(now) and fault.filter.allows(message) {
       fault.strikes += 1
       return fault.effect
     }
@@ -46,6 +55,7 @@ fn Fault.is_active(self, now: Tick) -> Bool {
 }
 
 fn Filter.allows(self, message: Message) -> Bool {
+  if @kind is some(kind) and kind != message.kind() { return false }
   if @from is some(from) and from != message.from { return false }
   if @to is some(to) and to != message.to { return false }
   if @application is some(name) and name != message.offer().application { return false }

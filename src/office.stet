@@ -2,6 +2,10 @@
 // reach it. Each method is one save: a crash comes before it or after it, and never in the middle.
 import ./slip { ApplicationName, OfficeName, Slip, Step, Task }
 
+// How many ticks an office waits for an answer. The wait doubles with each repeat of the offer.
+pub const first_wait = 4
+const longest_wait = 64
+
 pub type Verdict = accepted | refused
 
 // Names one offer, however many times it's sent.
@@ -9,6 +13,7 @@ pub data OfferId { application: ApplicationName, serial: Int }
 
 pub type Body = offer(Slip) | answer(OfferId, Verdict)
 pub data Message { from: OfficeName, to: OfficeName, body: Body }
+pub type Kind = offer | acceptance | refusal
 
 // What an office did. A case that holds a slip holds the new one that the office saved.
 pub type Event =
@@ -45,6 +50,16 @@ pub fn Message.offer(self) -> OfferId {
     :answer(id, _) => id
   }
 }
+
+pub fn Message.kind(self) -> Kind {
+  match @body {
+    :offer(_) => :offer
+    :answer(_, :accepted) => :acceptance
+    :answer(_, :refused) => :refusal
+  }
+}
+
+pub fn next_wait(wait: Int) -> Int { min(2 * wait, longest_wait) }
 
 // The offer that passes a slip on, if it has somewhere to go.
 fn onward_offers(slip: Slip) -> List<Message> {

@@ -1,6 +1,7 @@
 // Reads a script, whose lines README.md describes. A name has to be declared before it's used.
 import ./faults { Effect, Fault, Filter }
 import ./line { Line }
+import ./office { Kind }
 import ./slip { ApplicationName, OfficeName, Step }
 
 // A stalled slip is offered again at a steady rate, so the length of a trace follows from this.
@@ -31,6 +32,9 @@ pub fn parse(text: Str) -> Script {
       "submit" => script.read_submit(edit line)
       "resume" => script.read_resume(edit line)
       "refuse" => script.read_refuse(edit line)
+      "lose" => script.read_lose(edit line)
+      "delay" => script.read_delay(edit line)
+      "duplicate" => script.read_duplicate(edit line)
       other => fail line.error("there's no command \"{other}\"")
     }
 
@@ -122,11 +126,46 @@ fn Script.read_resume(edit self, edit line: Line) {
 fn Script.read_refuse(edit self, edit line: Line) {
   action = read_known_name(edit line, @actions, "step or undo")
   to: OfficeName? = if line.skip("by") { @read_office(edit line) } else { none }
-  filter = @read_filter(edit line, Filter { action, to })
-  @add_fault(line, :refuse, filter)
+  @finish_fault(edit line, :refuse, Filter { action, to })
 }
 
-fn Script.add_fault(edit self, line: Line, effect: Effect, take filter: Filter) {
+// lose KIND [FILTER]...
+fn Script.read_lose(edit self, edit line: Line) {
+  kind = read_kind(edit line)
+  @finish_fault(edit line, :lose, Filter { kind })
+}
+
+// delay KIND by TICKS [FILTER]...
+fn Script.read_delay(edit self, edit line: Line) {
+  kind = read_kind(edit line)
+  line.keyword("by")
+  ticks = read_count(edit line)
+  @finish_fault(edit line, :delay(ticks), Filter { kind })
+}
+
+// duplicate KIND after TICKS [FILTER]...
+fn Script.read_duplicate(edit self, edit line: Line) {
+  kind = read_kind(edit line)
+  line.keyword("after")
+  ticks = read_count(edit line)
+  @finish_fault(edit line, :duplicate(ticks), Filter { kind })
+}
+
+// Returns none for "message", which stands for any kind.
+fn read_kind(edit line: Line) -> Kind? {
+  for kind in Kind.all {
+    if line.skip(kind.name) { return kind }
+  }
+
+  if line.skip("message") { return none }
+  fail line.expected(`"offer", "acceptance", "refusal" or "message"`)
+}
+
+fn Script.finish_fault(edit self, edit line: Line, effect: Effect, take start: Filter) {
+  var filter = @read_filter(edit line, start)
+
+  // Only a refusal may go on for ever. Endless losses would make a run that never ends.
+  if effect is not :refuse and filter.times is none and filter.until is none { filter.times = 1 }
   @faults.push(Fault { line_number: line.number, effect, filter })
 }
 

@@ -23,6 +23,8 @@ test "a script from Windows reads the same" {
 }
 
 test problem {
+  "lose it"                               => `6: expected "offer", "acceptance", "refusal" or "message", but found "it"`
+  "delay offer 5"                         => `6: expected "by", but found "5"`
   "resume cafe at 3"                      => `6: no application "cafe" has been declared`
   "refuse pay"                            => `6: no step or undo "pay" has been declared`
   "refuse release times 0"                => `6: expected a number from 1 to 1000000, but found "0"`

@@ -3,14 +3,17 @@
 import ./agenda { Agenda }
 import ./faults { Faults }
 import ./network { MessageId, Network }
-import ./office { Event, Message, Verdict }
-import ./script { Cue, Script }
+import ./office { Event, Message, OfferId, Verdict, first_wait, next_wait }
+import ./script { Cue, Script, Tick }
 import ./slip { OfficeName, Step }
 import ./wording
 
 const travel_ticks = 1
 
-type Job = cue(Cue) | arrival(MessageId)
+// An office's wait for the answer to an offer.
+data Timer { office: OfficeName, offer: OfferId, wait: Tick }
+
+type Job = cue(Cue) | arrival(MessageId) | timeout(Timer)
 
 type Simulation {
   network: Network,
@@ -58,6 +61,7 @@ fn Simulation.perform(edit self, job: Job) {
     :cue(:submit(application, office, steps)) => @submit(application, office, steps)
     :cue(:resume(application)) => @resume(application)
     :arrival(id) => @deliver(id)
+    :timeout(timer) => @repeat_offer(timer.office, timer.offer, next_wait(timer.wait))
   }
 }
 
@@ -97,7 +101,7 @@ fn Simulation.deliver(edit self, id: MessageId) {
 fn Simulation.verdict_on(edit self, message: Message) -> Verdict {
   is_new =
     message.body is :offer(_) and not @network.offices[message.to].answers.has(message.offer())
-  if is_new and @faults.strike(message, @agenda.now) is some(:refuse) {
+  if is_new and @faults.strike(:at_decision, message, @agenda.now) is some(:refuse) {
     :refused
   } else {
     :accepted
@@ -105,16 +109,45 @@ fn Simulation.verdict_on(edit self, message: Message) -> Verdict {
 }
 
 fn Simulation.send_all(edit self, ids: [MessageId]) {
-  for id in ids { @send(id) }
+  for id in ids { @send(id, first_wait, is_repeat: false) }
 }
 
-fn Simulation.send(edit self, id: MessageId) {
+fn Simulation.repeat_offer(edit self, office: Str, offer: OfferId, wait: Tick) {
+  for id in @network.repeat_offer(office, offer) { @send(id, wait, is_repeat: true) }
+}
+
+// If the message is an offer, its sender waits `wait` ticks for the answer.
+fn Simulation.send(edit self, id: MessageId, wait: Tick, is_repeat: Bool) {
   message = @network.message(id)
   if message.body is :offer(slip) {
-    @note(slip.application, message.from, wording.offering(slip))
+    @note(slip.application, message.from, wording.offering(slip, is_repeat))
+    @agenda.add(wait, :timeout(Timer { office: message.from, offer: message.offer(), wait }))
   }
 
-  @agenda.add(if message.to == message.from { 0 } else { travel_ticks }, :arrival(id))
+  // What an office sends to itself never leaves the building.
+  if message.to == message.from { @agenda.add(0, :arrival(id)) } else { @transmit(id, message) }
+}
+
+fn Simulation.transmit(edit self, id: MessageId, message: Message) {
+  fate = match @faults.strike(:in_transit, message, @agenda.now) {
+    none => return @agenda.add(travel_ticks, :arrival(id))
+    some(:lose) => {
+      @network.lose(id)
+      "is lost"
+    }
+    some(:delay(ticks)) => {
+      @agenda.add(travel_ticks + ticks, :arrival(id))
+      "is delayed by {ticks.with_noun("tick", "ticks")}"
+    }
+    some(:duplicate(ticks)) => {
+      @agenda.add(travel_ticks, :arrival(id))
+      @agenda.add(travel_ticks + ticks, :arrival(@network.duplicate(id)))
+      "will arrive twice, {ticks.with_noun("tick", "ticks")} apart"
+    }
+    else => panic("that fault doesn't strike in transit")
+  }
+
+  @note(message.offer().application, "", "!! {wording.name(message)} {fate}")
 }
 
 fn Simulation.note_save(edit self, event: Event) {

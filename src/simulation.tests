@@ -77,3 +77,44 @@ test strikes_inspection {
   "since 3"   => false
   "until 2"   => false
 }
+
+test "lost offers are repeated ever more slowly, and never go to the alternate" {
+  output = play(["lose offer to registry times 6"])
+  for tick in [4, 12, 28, 60, 124, 188] {
+    expect output.contains(" {tick} bakery desk has no answer, and offers slip 1 to registry again")
+  }
+
+  expect output.count("!! the offer of slip 1 from desk to registry is lost") == 6
+  expect not output.contains("annex") and output.ends_with(completed)
+}
+
+test "the sender keeps its copy if the acceptance is lost, and the step isn't done again" {
+  output = play(["lose acceptance"])
+  expect output.count("is lost") == 1
+  expect output.contains(" 5 bakery registry has already accepted slip 1, and says so again")
+  expect output.contains(" 6 bakery desk hears that registry accepted slip 1, and drops its copy")
+  expect output.ends_with(completed)
+}
+
+test "the alternate isn't asked until the refusal is heard" {
+  output = play(["refuse reserve times 1", "lose refusal"])
+  expect output.contains(" 5 bakery registry has already refused slip 1, and says so again")
+  expect output.contains(" 6 bakery desk offers slip 2 to annex for reserve")
+}
+
+test "a straggling offer is still refused after the office has become willing" {
+  output = play(["refuse reserve times 1", each("delay offer by 30", "duplicate offer after 30")])
+  expect output.contains(" 31 bakery registry has already refused slip 1, and says so again")
+  expect output.contains(" 32 bakery desk ignores a late answer from registry about slip 1")
+  expect output.ends_with(completed.replace("registry", "annex"))
+}
+
+test "a straggling offer doesn't redo a step that has been undone" {
+  output = play(["refuse inspect", "duplicate message after 30 until 20"])
+  expect output.ends_with("was refused\n reserve by registry\n release by registry")
+}
+
+test "a repeated offer doesn't use up a scripted refusal" {
+  output = play(["refuse reserve times 2", "duplicate offer after 1"])
+  expect output.ends_with("bakery: unwound, since reserve was refused")
+}

@@ -3,6 +3,10 @@ import ./network { Journey }
 import ./office { Event, Message }
 import ./slip { Direction, Slip, Task }
 
+pub fn name(message: Message) -> Text {
+  "the {message.kind().name} of slip {message.offer().serial} from {message.from} to {message.to}"
+}
+
 // What an office did about a message.
 pub fn receipt(message: Message, event: Event) -> Text {
   serial = message.offer().serial
@@ -23,9 +27,13 @@ pub fn receipt(message: Message, event: Event) -> Text {
   }
 }
 
-pub fn offering(slip: Slip) -> Text {
+pub fn offering(slip: Slip, is_repeat: Bool) -> Text {
   :traveling(task) = slip.status() else panic("only a traveling slip is offered")
   recipient = if task.office == slip.holder { "itself" } else { task.office[..] }
+  if is_repeat {
+    return "has no answer, and offers slip {slip.serial} to {recipient} again"
+  }
+
   "offers slip {slip.serial} to {recipient} for {slip.action(task)}"
 }
 
