@@ -1,16 +1,25 @@
 // The faults that a script injects, and the messages that they strike.
 import ./office { Kind, Message }
+import ./outages { Downtime }
 import ./script { Tick }
 import ./slip { ApplicationName, OfficeName }
 
-pub type Effect = refuse | lose | delay(Tick) | duplicate(Tick)
+pub type Effect =
+  | refuse
+  | lose
+  | delay(Tick)
+  | duplicate(Tick)
+  | crash_before(Downtime)
+  | crash_after(Downtime)
 
 // The points in a message's life at which a fault can strike it.
-pub type Stage = in_transit | at_decision
+pub type Stage = in_transit | on_arrival | at_decision | after_save
 
 table stage_of(effect: Effect) -> Stage {
   :lose or :delay(_) or :duplicate(_) => :in_transit
+  :crash_before(_)                    => :on_arrival
   :refuse                             => :at_decision
+  :crash_after(_)                     => :after_save
 }
 
 // Which messages a fault can strike. A field that's none allows any.

@@ -2,6 +2,7 @@
 import ./faults { Effect, Fault, Filter }
 import ./line { Line }
 import ./office { Kind }
+import ./outages { Downtime }
 import ./slip { ApplicationName, OfficeName, Step }
 
 // A stalled slip is offered again at a steady rate, so the length of a trace follows from this.
@@ -10,7 +11,10 @@ const max_number = 1_000_000
 pub type Tick = Int
 
 // Something that happens at a set time.
-pub type Cue = submit(ApplicationName, OfficeName, List<Step>) | resume(ApplicationName)
+pub type Cue =
+  | submit(ApplicationName, OfficeName, List<Step>)
+  | resume(ApplicationName)
+  | crash(OfficeName, Downtime)
 
 pub data Script {
   offices: Set<OfficeName> = Set(),
@@ -35,6 +39,7 @@ pub fn parse(text: Str) -> Script {
       "lose" => script.read_lose(edit line)
       "delay" => script.read_delay(edit line)
       "duplicate" => script.read_duplicate(edit line)
+      "crash" => script.read_crash(edit line)
       other => fail line.error("there's no command \"{other}\"")
     }
 
@@ -149,6 +154,29 @@ fn Script.read_duplicate(edit self, edit line: Line) {
   line.keyword("after")
   ticks = read_count(edit line)
   @finish_fault(edit line, :duplicate(ticks), Filter { kind })
+}
+
+// crash OFFICE at TICK DOWNTIME
+// crash OFFICE (before | after) KIND DOWNTIME [FILTER]...
+fn Script.read_crash(edit self, edit line: Line) {
+  office = @read_office(edit line)
+  if line.skip("at") {
+    tick = read_tick(edit line)
+    return @cues.push((tick, :crash(office, read_downtime(edit line))))
+  }
+
+  is_before = line.skip("before")
+  if not is_before and not line.skip("after") { fail line.expected(`"at", "before" or "after"`) }
+  kind = read_kind(edit line)
+  downtime = read_downtime(edit line)
+  effect: Effect = if is_before { :crash_before(downtime) } else { :crash_after(downtime) }
+  @finish_fault(edit line, effect, Filter { kind, to: office })
+}
+
+// down (TICKS | forever)
+fn read_downtime(edit line: Line) -> Downtime {
+  line.keyword("down")
+  if line.skip("forever") { :forever } else { :ticks(read_count(edit line)) }
 }
 
 // Returns none for "message", which stands for any kind.

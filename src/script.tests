@@ -23,6 +23,8 @@ test "a script from Windows reads the same" {
 }
 
 test problem {
+  "crash desk now"                        => `6: expected "at", "before" or "after", but found "now"`
+  "crash desk at 3"                       => `6: expected "down", but found the end of the line`
   "lose it"                               => `6: expected "offer", "acceptance", "refusal" or "message", but found "it"`
   "delay offer 5"                         => `6: expected "by", but found "5"`
   "resume cafe at 3"                      => `6: no application "cafe" has been declared`

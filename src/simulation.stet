@@ -3,21 +3,23 @@
 import ./agenda { Agenda }
 import ./faults { Faults }
 import ./network { MessageId, Network }
-import ./office { Event, Message, OfferId, Verdict, first_wait, next_wait }
+import ./office { Event, Message, OfferId, Verdict, first_wait, next_wait, offer_id }
+import ./outages { Downtime, Outages }
 import ./script { Cue, Script, Tick }
 import ./slip { OfficeName, Step }
 import ./wording
 
 const travel_ticks = 1
 
-// An office's wait for the answer to an offer.
-data Timer { office: OfficeName, offer: OfferId, wait: Tick }
+// An office's wait for the answer to an offer. It isn't saved, so it's void after another crash.
+data Timer { office: OfficeName, offer: OfferId, wait: Tick, crash_count: Int }
 
-type Job = cue(Cue) | arrival(MessageId) | timeout(Timer)
+type Job = cue(Cue) | arrival(MessageId) | timeout(Timer) | restart(OfficeName)
 
 type Simulation {
   network: Network,
   faults: Faults,
+  outages: Outages = Outages(),
   agenda: Agenda<Job> = Agenda(),
   application_width: Int,
   office_width: Int,
@@ -33,13 +35,7 @@ pub fn run<E>(script: Script, print: fn(Str) fails E) {
     simulation.unprinted.clear()
   }
 
-  for application in script.applications {
-    print("\n" + wording.summary(simulation.network.journeys[application]))
-  }
-
-  for line in simulation.faults.unused_lines() {
-    print("\nThe fault on line {line} never struck.\n")
-  }
+  print(simulation.summary(script))
 }
 
 fn widest(names: Set<Text>) -> Int { names.map(name => name.char_count()).max() else 0 }
@@ -60,12 +56,17 @@ fn Simulation.perform(edit self, job: Job) {
   match job {
     :cue(:submit(application, office, steps)) => @submit(application, office, steps)
     :cue(:resume(application)) => @resume(application)
+    :cue(:crash(office, downtime)) => @crash("", office, downtime, "")
     :arrival(id) => @deliver(id)
-    :timeout(timer) => @repeat_offer(timer.office, timer.offer, next_wait(timer.wait))
+    :timeout(timer) => if timer.crash_count == @outages.crash_count(timer.office) {
+      @repeat_offer(timer.office, timer.offer, next_wait(timer.wait))
+    }
+    :restart(office) => @restart(office)
   }
 }
 
 fn Simulation.submit(edit self, application: Str, office: Str, steps: [Step]) {
+  if not @get_in(application, office, :submit(application, office, steps)) { return }
   outcome = @network.submit(application, steps, office)
   @note(application, office, "takes in the application")
   @note_save(outcome.event)
@@ -76,6 +77,7 @@ fn Simulation.resume(edit self, application: Str) {
   office = @waiting_at(application)
     else return @note(application, "", "(a person finds nothing to resume)")
 
+  if not @get_in(application, office, :resume(application)) { return }
   outcome = @network.resume(application, office) else panic("the holder has the newest slip")
   @note(application, office, "is told by a person to try again")
   @note_save(outcome.event)
@@ -87,14 +89,51 @@ fn Simulation.waiting_at(self, application: Str) -> OfficeName? {
   if slip.status() is :waiting_for_person { slip.holder } else { none }
 }
 
+// Returns whether the office is up. A person who finds it down comes back when it restarts.
+fn Simulation.get_in(edit self, application: Str, office: Str, take errand: Cue) -> Bool {
+  downtime = @outages.remaining(office, @agenda.now) else return true
+  @note(application, office, "is down, so a person waits at the door")
+  if downtime is :ticks(ticks) { @agenda.add(ticks, :cue(errand)) }
+  false
+}
+
 fn Simulation.deliver(edit self, id: MessageId) {
   message = @network.message(id)
   application = message.offer().application
+  if @outages.is_down(message.to) {
+    @network.lose(id)
+    return @note(application, "", "!! {wording.name(message)} finds the office down")
+  }
+
+  if @faults.strike(:on_arrival, message, @agenda.now) is some(:crash_before(downtime)) {
+    @network.lose(id)
+    return @crash(application, message.to, downtime, " before it reads the {message.kind().name}")
+  }
+
   verdict = @verdict_on(message)
   outcome = @network.deliver(id, verdict)
   @note(application, message.to, wording.receipt(message, outcome.event))
   @note_save(outcome.event)
+  if @faults.strike(:after_save, message, @agenda.now) is some(:crash_after(downtime)) {
+    for unsent in outcome.sent { @network.lose(unsent) }
+    return @crash(application, message.to, downtime, " before it sends anything")
+  }
+
   @send_all(outcome.sent)
+}
+
+fn Simulation.crash(edit self, application: Str, office: Str, downtime: Downtime, moment: Str) {
+  @outages.begin(office, @agenda.now, downtime)
+  if downtime is :ticks(ticks) { @agenda.add(ticks, :restart(office)) }
+  @note(application, office, "!! crashes{moment}, and is down {wording.length(downtime)}")
+}
+
+// The office can't tell which of its offers got out before the crash, so it repeats them all.
+fn Simulation.restart(edit self, office: Str) {
+  if not @outages.end_if_due(office, @agenda.now) { return }
+  @note("", office, "restarts")
+  offers = @network.offices[office].copies.map((_, slip) => offer_id(slip))
+  for offer in offers { @repeat_offer(office, offer, first_wait) }
 }
 
 // An office only decides on a new offer, so no other message uses up a scripted refusal.
@@ -113,7 +152,16 @@ fn Simulation.send_all(edit self, ids: [MessageId]) {
 }
 
 fn Simulation.repeat_offer(edit self, office: Str, offer: OfferId, wait: Tick) {
-  for id in @network.repeat_offer(office, offer) { @send(id, wait, is_repeat: true) }
+  for id in @network.repeat_offer(office, offer) {
+    to = @network.message(id).to
+    if @outages.is_down_for_good(to) {
+      // The office can't know that, and would go on for ever. The simulation has to end.
+      @network.lose(id)
+      @note(offer.application, office, "keeps offering slip {offer.serial} to {to} (not shown)")
+    } else {
+      @send(id, wait, is_repeat: true)
+    }
+  }
 }
 
 // If the message is an offer, its sender waits `wait` ticks for the answer.
@@ -121,7 +169,9 @@ fn Simulation.send(edit self, id: MessageId, wait: Tick, is_repeat: Bool) {
   message = @network.message(id)
   if message.body is :offer(slip) {
     @note(slip.application, message.from, wording.offering(slip, is_repeat))
-    @agenda.add(wait, :timeout(Timer { office: message.from, offer: message.offer(), wait }))
+    crash_count = @outages.crash_count(message.from)
+    timer = Timer { office: message.from, offer: message.offer(), wait, crash_count }
+    @agenda.add(wait, :timeout(timer))
   }
 
   // What an office sends to itself never leaves the building.
@@ -137,12 +187,12 @@ fn Simulation.transmit(edit self, id: MessageId, message: Message) {
     }
     some(:delay(ticks)) => {
       @agenda.add(travel_ticks + ticks, :arrival(id))
-      "is delayed by {ticks.with_noun("tick", "ticks")}"
+      "is delayed by {wording.ticks(ticks)}"
     }
     some(:duplicate(ticks)) => {
       @agenda.add(travel_ticks, :arrival(id))
       @agenda.add(travel_ticks + ticks, :arrival(@network.duplicate(id)))
-      "will arrive twice, {ticks.with_noun("tick", "ticks")} apart"
+      "will arrive twice, {wording.ticks(ticks)} apart"
     }
     else => panic("that fault doesn't strike in transit")
   }
@@ -160,4 +210,22 @@ fn Simulation.note(edit self, application: Str, office: Str, text: Str) {
   tick = "{@agenda.now}".pad_start(4)
   @unprinted.add("{tick}  {application.pad_end(@application_width)}  ")
   @unprinted.add("{office.pad_end(@office_width)}  {text}\n")
+}
+
+fn Simulation.summary(self, script: Script) -> Text {
+  var text = ""
+  for application in script.applications {
+    text.add(match @network.journeys.get(application) {
+      some(journey) => "\n" + wording.summary(journey)
+      none => "\n{application}: never taken in\n"
+    })
+  }
+
+  var remarks = ""
+  for office in script.offices {
+    if @outages.is_down_for_good(office) { remarks.add("The office {office} is down for good.\n") }
+  }
+
+  for line in @faults.unused_lines() { remarks.add("The fault on line {line} never struck.\n") }
+  if remarks.is_empty() { text } else { "{text}\n{remarks}" }
 }

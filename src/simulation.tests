@@ -118,3 +118,69 @@ test "a repeated offer doesn't use up a scripted refusal" {
   output = play(["refuse reserve times 2", "duplicate offer after 1"])
   expect output.ends_with("bakery: unwound, since reserve was refused")
 }
+
+test "an office that crashes before it reads an offer does the step after its restart" {
+  output = play(["crash registry before offer down 6"])
+  expect output.contains(
+    " 1 bakery registry !! crashes before it reads the offer, and is down for 6"
+  )
+  expect output.contains(
+    " 5 bakery !! the offer of slip 1 from desk to registry finds the office down"
+  )
+  expect output.contains(" 13 bakery registry accepts slip 1") and output.ends_with(completed)
+}
+
+test "an office that crashes after doing a step passes the slip on when it restarts" {
+  output = play(["crash registry after offer down 6"])
+  expect output.contains(" 7 registry restarts\n") and output.contains(" 8 bakery fire accepts")
+  expect output.contains(" 13 bakery registry has already accepted") and output.ends_with(completed)
+}
+
+test "a crash in the middle of unwinding neither skips nor repeats an undo" {
+  moment = each("before", "after")
+  crash = each("fire {moment} refusal", "fire {moment} offer", "registry {moment} offer")
+  output = play(["refuse permit", "crash {crash} down 3 since 4 times 2"])
+  expect output.contains("crashes")
+  expect output.ends_with(" inspect by fire\n cancel by fire\n release by registry")
+}
+
+test "a crash cancels the office's timers" {
+  output = play(["lose offer times 2", "crash desk at 1 down 1"])
+  expect output.count("has no answer") == 2
+  expect output.contains(" 2 bakery desk has no answer")
+    and output.contains(" 6 bakery desk has no")
+}
+
+test "an office that's silent for good isn't passed over, even if it meant to refuse" {
+  output = play(["crash registry after offer down forever", "refuse reserve by registry"])
+  expect output.ends_with("""
+     4 bakery desk keeps offering slip 1 to registry (not shown)
+
+    bakery: stuck at desk, on its way to registry for reserve
+
+    The office registry is down for good.
+    """)
+}
+
+test "the summary counts a step that an office did just before it went down for good" {
+  output = play(["crash registry after offer down forever"])
+  expect output.contains(
+    "stuck at registry, on its way to fire for inspect\n reserve by registry\n"
+  )
+}
+
+test "a person waits for an office to restart" {
+  late = play(["crash annex at 0 down 7", "submit cafe to annex at {each(2, 7)} for reserve"])
+  expect late.contains(" 7 cafe annex takes in the application")
+  gone = play(["crash annex at 0 down forever", "submit cafe to annex for reserve"])
+  expect gone.contains("cafe: never taken in")
+  resumed = play(["refuse publish times 1", "crash permits at 15 down 10", "resume bakery at 20"])
+  expect resumed.contains(" 25 bakery permits is told by a person") and resumed.ends_with(completed)
+}
+
+test "overlapping outages end with the last of them" {
+  output = play(["crash annex at 1 down 9", "crash annex at 2 down 20", "crash annex at 3 down 1"])
+  expect output.count("restarts") == 1 and output.contains(" 22 annex restarts")
+  expect not play(["crash annex at 2 down forever", "crash annex at {each(1, 3)} down 5"])
+    .contains("restarts")
+}

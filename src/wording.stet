@@ -1,7 +1,17 @@
 // The words of the trace and of the summary.
 import ./network { Journey }
 import ./office { Event, Message }
+import ./outages { Downtime }
 import ./slip { Direction, Slip, Task }
+
+pub fn ticks(count: Int) -> Text { count.with_noun("tick", "ticks") }
+
+pub fn length(downtime: Downtime) -> Text {
+  match downtime {
+    :ticks(count) => "for {ticks(count)}"
+    :forever => "for good"
+  }
+}
 
 pub fn name(message: Message) -> Text {
   "the {message.kind().name} of slip {message.offer().serial} from {message.from} to {message.to}"
@@ -78,7 +88,7 @@ fn ending(slip: Slip) -> Text {
     :waiting_for_person =>
       "waiting for a person at {slip.holder}, since {refused_work(slip)} was refused"
     :traveling(task) =>
-      "stuck at {slip.holder}, with no answer from {task.office} about {slip.action(task)}"
+      "stuck at {slip.holder}, on its way to {task.office} for {slip.action(task)}"
   }
 }
 
