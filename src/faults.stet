@@ -1,8 +1,11 @@
 // The faults that a script injects, and the messages that they strike.
+import random
 import ./office { Kind, Message }
 import ./outages { Downtime }
 import ./script { Tick }
 import ./slip { ApplicationName, OfficeName }
+
+const longest_random_ticks = 20
 
 pub type Effect =
   | refuse
@@ -37,11 +40,17 @@ pub data Filter {
 
 pub data Fault { line_number: Int, effect: Effect, filter: Filter, strikes: Int = 0 }
 
-pub type Faults { scripted: List<Fault> }
+// Random faults of every kind, for a while.
+pub data Chaos { percent: Int, until: Tick }
 
-pub fn Faults.new(take scripted: List<Fault>) -> Faults { Faults { scripted } }
+pub type Faults { scripted: List<Fault>, chaos: Chaos?, rng: random.Rng }
+
+pub fn Faults.new(take scripted: List<Fault>, chaos: Chaos?, seed: Int) -> Faults {
+  Faults { scripted, chaos, rng: random.new(seed) }
+}
 
 // Returns the effect of the first fault that applies, and counts the strike against its `times`.
+// If there's none, chaos has its turn.
 pub fn Faults.strike(edit self, stage: Stage, message: Message, now: Tick) -> Effect? {
   for edit fault in @scripted {
     if stage_of(fault.effect) == stage and fault.is_active(now) and fault.filter.allows(message) {
@@ -50,7 +59,19 @@ pub fn Faults.strike(edit self, stage: Stage, message: Message, now: Tick) -> Ef
     }
   }
 
-  none
+  chaos = try @chaos
+  if now >= chaos.until or @rng.below(100) >= chaos.percent { return none }
+  @random_effect(stage)
+}
+
+fn Faults.random_effect(edit self, stage: Stage) -> Effect {
+  ticks = 1 + @rng.below(longest_random_ticks)
+  match stage {
+    :in_transit => [Effect.lose, :delay(ticks), :duplicate(ticks)][@rng.below(3)]
+    :on_arrival => :crash_before(:ticks(ticks))
+    :at_decision => :refuse
+    :after_save => :crash_after(:ticks(ticks))
+  }
 }
 
 pub fn Faults.unused_lines(self) -> List<Int> {

@@ -1,4 +1,4 @@
-// slips [SCRIPT]
+// slips [--seed N] [SCRIPT]
 //
 // Plays the named script, or standard input if there's none, and prints the trace.
 import cli
@@ -8,7 +8,10 @@ import ./script
 import ./simulation
 
 // Simulates offices that pass applications along, and traces every slip.
-data Options { script: cli.File? }
+data Options {
+  script: cli.File?,  // the script to play, or else standard input
+  seed: Int = 1,      // chooses the faults of the script's chaos line
+}
 
 Options is cli.Cli { script as "SCRIPT" }
 
@@ -28,7 +31,7 @@ fn main() -> u8 {
     return report_error(2, "line {e.line_number}: {e.problem}")
   }
 
-  io.with_stdout(add => simulation.run(parsed, lines => add(lines))) catch e {
+  io.with_stdout(add => simulation.run(parsed, options.seed, lines => add(lines))) catch e {
     return report_error(3, "the output is incomplete: {e.text()}")
   }
 

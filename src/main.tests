@@ -50,3 +50,13 @@ test "nothing is run if the script can't be read" with scenarios {
     expect run_command("binary") == rejection("the script isn't UTF-8")
   })
 }
+
+test "a seed repeats its chaos" with scenarios {
+  with_tool(() => {
+    write_file("storm", "{bakery}\nchaos 40 percent until 200")
+    expect run_command("storm --seed 7") == run_command("storm --seed 7")
+    expect run_command("storm --seed 7") != run_command("storm --seed 8")
+    calm = each("chaos 0 percent until 200", "chaos 100 percent until 0")
+    expect run_command("", input: "{bakery}\n{calm}") == CommandResult { stdout: bakery_trace }
+  })
+}

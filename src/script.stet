@@ -1,5 +1,5 @@
 // Reads a script, whose lines README.md describes. A name has to be declared before it's used.
-import ./faults { Effect, Fault, Filter }
+import ./faults { Chaos, Effect, Fault, Filter }
 import ./line { Line }
 import ./office { Kind }
 import ./outages { Downtime }
@@ -23,6 +23,7 @@ pub data Script {
   applications: Set<ApplicationName> = Set(),
   cues: List<(Tick, Cue)> = [],
   faults: List<Fault> = [],
+  chaos: Chaos? = none,
 }
 
 pub fn parse(text: Str) -> Script {
@@ -40,6 +41,7 @@ pub fn parse(text: Str) -> Script {
       "delay" => script.read_delay(edit line)
       "duplicate" => script.read_duplicate(edit line)
       "crash" => script.read_crash(edit line)
+      "chaos" => script.read_chaos(edit line)
       other => fail line.error("there's no command \"{other}\"")
     }
 
@@ -171,6 +173,15 @@ fn Script.read_crash(edit self, edit line: Line) {
   downtime = read_downtime(edit line)
   effect: Effect = if is_before { :crash_before(downtime) } else { :crash_after(downtime) }
   @finish_fault(edit line, effect, Filter { kind, to: office })
+}
+
+// chaos PERCENT percent until TICK
+fn Script.read_chaos(edit self, edit line: Line) {
+  if @chaos is not none { fail line.error("a script can have only one chaos line") }
+  percent = line.whole_number(0, 100)
+  line.keyword("percent")
+  line.keyword("until")
+  @chaos = Chaos { percent, until: read_tick(edit line) }
 }
 
 // down (TICKS | forever)

@@ -23,6 +23,8 @@ test "a script from Windows reads the same" {
 }
 
 test problem {
+  "chaos 101 percent"                     => `6: expected a number from 0 to 100, but found "101"`
+  "chaos 1 percent until 5\nchaos"        => "7: a script can have only one chaos line"
   "crash desk now"                        => `6: expected "at", "before" or "after", but found "now"`
   "crash desk at 3"                       => `6: expected "down", but found the end of the line`
   "lose it"                               => `6: expected "offer", "acceptance", "refusal" or "message", but found "it"`

@@ -27,8 +27,8 @@ type Simulation {
 }
 
 // Runs until nothing more can happen. `print` gets the output a few whole lines at a time.
-pub fn run<E>(script: Script, print: fn(Str) fails E) {
-  var simulation = Simulation(script)
+pub fn run<E>(script: Script, seed: Int, print: fn(Str) fails E) {
+  var simulation = Simulation(script, seed)
   while simulation.agenda.next() is some(job) {
     simulation.perform(job)
     print(simulation.unprinted)
@@ -40,10 +40,10 @@ pub fn run<E>(script: Script, print: fn(Str) fails E) {
 
 fn widest(names: Set<Text>) -> Int { names.map(name => name.char_count()).max() else 0 }
 
-fn Simulation.new(script: Script) -> Simulation {
+fn Simulation.new(script: Script, seed: Int) -> Simulation {
   var simulation = Simulation {
     network: Network(script.offices.keys()),
-    faults: Faults(script.faults),
+    faults: Faults(script.faults, script.chaos, seed),
     application_width: widest(script.applications),
     office_width: widest(script.offices),
   }

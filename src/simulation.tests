@@ -15,7 +15,7 @@ const completed = "bakery: completed\n reserve by registry\n inspect by fire\n"
 // The output of the town's script with these lines added. Each run of spaces becomes one.
 fn play(lines: [Str]) -> Text {
   var output = ""
-  run(parse(town + "\n" + lines.join("\n")), text => output.add(text))
+  run(parse(town + "\n" + lines.join("\n")), 1, text => output.add(text))
   while output.contains("  ") { output = output.replace("  ", " ") }
   output.trim_end()
 }
