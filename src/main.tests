@@ -60,3 +60,24 @@ test "a seed repeats its chaos" with scenarios {
     expect run_command("", input: "{bakery}\n{calm}") == CommandResult { stdout: bakery_trace }
   })
 }
+
+const examples = embed "../examples/"
+
+table ending_of(example: Str) -> Str {
+  "alternate.txt" => "bakery: completed\n  reserve-name by annex\n"
+  "unwind.txt"    => "  cancel-inspection by fire\n  release-name by registry\n"
+  "person.txt"    => "  41  bakery  registry  saves slip 7 [completed]\n"
+  "silence.txt"   => "bakery: stuck at registry"
+  else            => "\nkiosk: "
+}
+
+test "each example shows what it says, and all its faults strike" with scenarios {
+  with_tool(
+    () => for (name, contents) in examples {
+      write_file("example", contents)
+      run = run_command("example")
+      expect run.exit_code == 0 and run.stdout.contains(ending_of(name))
+      expect not run.stdout.contains("never struck")
+    }
+  )
+}
