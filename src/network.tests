@@ -10,9 +10,7 @@ fn Network.settle(edit self, refuser: Str = "") {
 }
 
 fn Network.repeat_offers(edit self, office: Str) {
-  for id in @offices[office].copies.map((_, slip) => offer_id(slip)) {
-    _ = @repeat_offer(office, id)
-  }
+  for id in @offices[office].open_offers() { _ = @repeat_offer(office, id) }
 }
 
 fn Network.keepers(self, application: Str) -> List<Text> {

@@ -122,6 +122,14 @@ fn Office.unanswered(self, id: OfferId) -> read Slip? {
   if slip.serial == id.serial { slip } else { none }
 }
 
+pub fn Office.open_offers(self) -> List<OfferId> {
+  @copies.filter_map((_, slip) => if slip.status() is :traveling(_) {
+    offer_id(slip)
+  } else {
+    none
+  })
+}
+
 // All that an office does about silence is to send the same offer to the same office.
 pub fn Office.repeat_offer(self, id: OfferId) -> List<Message> {
   onward_offers(@unanswered(id) else return [])

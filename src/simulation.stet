@@ -3,7 +3,7 @@
 import ./agenda { Agenda }
 import ./faults { Faults }
 import ./network { MessageId, Network }
-import ./office { Event, Message, OfferId, Verdict, first_wait, next_wait, offer_id }
+import ./office { Event, Message, OfferId, Verdict, first_wait, next_wait }
 import ./outages { Downtime, Outages }
 import ./script { Cue, Script, Tick }
 import ./slip { OfficeName, Step }
@@ -12,7 +12,7 @@ import ./wording
 const travel_ticks = 1
 
 // An office's wait for the answer to an offer. It isn't saved, so it's void after another crash.
-data Timer { office: OfficeName, offer: OfferId, wait: Tick, crash_count: Int }
+data Timer { office: OfficeName, offer: OfferId, next_wait: Tick, crash_count: Int }
 
 type Job = cue(Cue) | arrival(MessageId) | timeout(Timer) | restart(OfficeName)
 
@@ -59,7 +59,7 @@ fn Simulation.perform(edit self, job: Job) {
     :cue(:crash(office, downtime)) => @crash("", office, downtime, "")
     :arrival(id) => @deliver(id)
     :timeout(timer) => if timer.crash_count == @outages.crash_count(timer.office) {
-      @repeat_offer(timer.office, timer.offer, next_wait(timer.wait))
+      @repeat_offer(timer.office, timer.offer, timer.next_wait)
     }
     :restart(office) => @restart(office)
   }
@@ -128,12 +128,14 @@ fn Simulation.crash(edit self, application: Str, office: Str, downtime: Downtime
   @note(application, office, "!! crashes{moment}, and is down {wording.length(downtime)}")
 }
 
-// The office can't tell which of its offers got out before the crash, so it repeats them all.
+// The office can't tell which of its offers got out before the crash, so it repeats them all. It
+// sends one a tick, since a whole backlog at once keeps crash-prone offices knocking each other
+// over.
 fn Simulation.restart(edit self, office: Str) {
   if not @outages.end_if_due(office, @agenda.now) { return }
   @note("", office, "restarts")
-  offers = @network.offices[office].copies.map((_, slip) => offer_id(slip))
-  for offer in offers { @repeat_offer(office, offer, first_wait) }
+  offers = @network.offices[office].open_offers()
+  for turn, offer in offers { @set_timer(office, offer, turn, first_wait) }
 }
 
 // An office only decides on a new offer, so no other message uses up a scripted refusal.
@@ -169,13 +171,16 @@ fn Simulation.send(edit self, id: MessageId, wait: Tick, is_repeat: Bool) {
   message = @network.message(id)
   if message.body is :offer(slip) {
     @note(slip.application, message.from, wording.offering(slip, is_repeat))
-    crash_count = @outages.crash_count(message.from)
-    timer = Timer { office: message.from, offer: message.offer(), wait, crash_count }
-    @agenda.add(wait, :timeout(timer))
+    @set_timer(message.from, message.offer(), wait, next_wait(wait))
   }
 
   // What an office sends to itself never leaves the building.
   if message.to == message.from { @agenda.add(0, :arrival(id)) } else { @transmit(id, message) }
+}
+
+fn Simulation.set_timer(edit self, office: Str, offer: OfferId, wait: Tick, then_wait: Tick) {
+  crash_count = @outages.crash_count(office)
+  @agenda.add(wait, :timeout(Timer { office, offer, next_wait: then_wait, crash_count }))
 }
 
 fn Simulation.transmit(edit self, id: MessageId, message: Message) {

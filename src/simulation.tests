@@ -184,3 +184,9 @@ test "overlapping outages end with the last of them" {
   expect not play(["crash annex at 2 down forever", "crash annex at {each(1, 3)} down 5"])
     .contains("restarts")
 }
+
+test "a restarted office repeats one offer a tick" {
+  output = play(["submit cafe to desk for reserve", "lose offer times 2", "crash desk at 1 down 9"])
+  expect output.contains(" 10 bakery desk has no answer")
+  expect output.contains(" 11 cafe desk has no answer")
+}
