@@ -66,6 +66,11 @@ pub fn Slip.new(application: Str, steps: [Step], holder: Str) -> Slip {
 }
 
 pub fn Slip.status(self) -> Status {
+  // A step is offered to the first of its offices that hasn't refused it.
+  claim if result is :traveling(task) and task.direction is :perform {
+    @steps.get(task.step) is some(step) and step.offices.get(@refusals) == task.office
+  }
+
   done = @done_by.size
   if done == @steps.size { return :completed }
   if @steps[done].offices.get(@refusals) is some(office) {
