@@ -63,8 +63,6 @@ pub proof fn an_irreversible_step_is_final(network: Network, application: Text, 
   claim slip.status() is :traveling(Task { direction: :perform, .. })
     | :waiting_for_person
     | :completed
-
-  prove every position in 0..slip.done_by.size { work[position].step == position }
 }
 
 // "Completed" means that every step stands, and "unwound" that none does.

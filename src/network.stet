@@ -73,14 +73,19 @@ pub fn Network.submit(edit self, application: Str, steps: [Step], office: Str) -
 // `verdict` is the recipient's, if the message is an offer that it hasn't seen.
 pub fn Network.deliver(edit self, id: MessageId, verdict: Verdict) -> Outcome {
   message = @mail.remove(id)
+
+  // An acceptance is never about the newest slip, so it can't make an office drop that one.
   prove is_genuine(message, @offices, @journeys)
   prove if message.body is :answer(offer, :accepted) { is_past(offer, @journeys) }
+
   reaction = match message.body {
     :offer(slip) => @offices[message.to].receive_offer(slip, verdict)
     :answer(offer, answer) => @offices[message.to].receive_answer(offer, answer)
   }
 
   observe(edit @journeys, reaction.event)
+
+  // Any refusal that a slip counts was saved before this delivery, and still stands.
   prove keeps_answers(old @offices, @offices)
   prove if reaction.event is :heard_refusal(next) { has_real_refusals(next, old @offices) } by {
     if message.body is :answer(offer, _) {
@@ -90,6 +95,8 @@ pub fn Network.deliver(edit self, id: MessageId, verdict: Verdict) -> Outcome {
 
   prove if reaction.event is :accepted(_, next) { has_real_refusals(next, old @offices) }
   prove every _, journey in @journeys { has_real_refusals(journey.slip, old @offices) }
+
+  // If this delivery outdated an offer that's still in flight, that offer has a saved answer.
   prove every _, other in @mail.in_flight { is_genuine(other, old @offices, old @journeys) }
   prove every _, other in @mail.in_flight { is_genuine(other, @offices, @journeys) }
   prove every sent in reaction.messages { is_genuine(sent, @offices, @journeys) }
