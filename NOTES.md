@@ -19,3 +19,20 @@
 6. After an irreversible step nothing is undone: my application moves forward or waits for a person.
 7. Once offices are up and messages get through, my application is completed, is fully unwound, or
    waits for a person.
+
+## Other rules
+- Reversible steps keep the order in which they were submitted, and so do irreversible ones.
+- An unanswered offer is repeated after 4 ticks, and the wait doubles up to 64.
+- A restarted office repeats its unanswered offers, one a tick, and its waits begin again at 4.
+- An offer to an office that's down for good would be repeated for ever, so the trace says that once.
+- What an office sends to itself takes no time, and only a crash can lose it.
+- A person who finds an office down, to submit or to resume, waits until it restarts.
+- Resuming a slip that isn't waiting does nothing, and the trace says so.
+- An application whose first step is refused everywhere counts as unwound.
+- The office where a slip ends keeps it.
+- Script lines for the same tick happen in the order written, before that tick's messages arrive.
+- `since` includes its tick and `until` doesn't. They go by when a message is sent for a loss, a
+  delay or a duplicate, and by when it arrives for a refusal or a crash.
+- If several faults could strike a message at the same point, only the first in the script does.
+- If outages overlap, the office is down until the last one ends.
+- The summary names each refusal, message fault or crash on a message that never struck.
