@@ -91,6 +91,7 @@ and lasting.
 
 - An application is never lost: its newest slip is always saved at an office, with the steps that
   were submitted. Any other copy is one that the next office has already accepted.
+- Reversible steps keep the order in which they were submitted, and so do irreversible ones.
 - A step is offered to an alternate only after every office listed before it has saved a refusal.
   No office ever changes or forgets its answer to an offer.
 - No step is done twice or undone twice.

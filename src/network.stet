@@ -4,7 +4,7 @@
 part invariants, guarantees
 
 import ./office { Event, Message, OfferId, Office, Verdict, offer_id }
-import ./slip { ApplicationName, Direction, OfficeName, Slip, Step, Task }
+import ./slip { ApplicationName, Direction, OfficeName, Slip, Step, Task, keeps_submitted_order }
 
 pub type MessageId = Int
 
@@ -64,6 +64,7 @@ pub fn Network.message(self, id: MessageId) -> Message { @mail.in_flight[id] }
 pub fn Network.submit(edit self, application: Str, steps: [Step], office: Str) -> Outcome {
   require not @journeys.has(application)
   claim @journeys.get(application) is some(journey) and is_permutation(journey.slip.steps, steps)
+  claim keeps_submitted_order(@journeys[application].slip.steps, steps)
 
   reaction = @offices[office].take_in(application, steps)
   observe(edit @journeys, reaction.event)

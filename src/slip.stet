@@ -51,16 +51,29 @@ pub spec fn has_irreversible_last(steps: [Step]) -> Bool {
   }
 }
 
+// Two reversible steps are in the order in which they were submitted, and so are two irreversible.
+pub spec fn keeps_submitted_order(steps: [Step], submitted: [Step]) -> Bool {
+  every later in 0..steps.size {
+    every earlier in 0..later {
+      if (steps[earlier].undo is none) == (steps[later].undo is none) {
+        appears_before(submitted, steps[earlier], steps[later])
+      }
+    }
+  }
+}
+
 // Moves the irreversible steps to the end, and otherwise keeps the order.
 fn in_safe_order(steps: [Step]) -> List<Step> {
   claim has_irreversible_last(result)
   claim is_permutation(result, steps)
+  claim keeps_submitted_order(result, steps)
 
   steps.sorted_by(step => step.undo is none)
 }
 
 pub fn Slip.new(application: Str, steps: [Step], holder: Str) -> Slip {
   claim is_permutation(result.steps, steps)
+  claim keeps_submitted_order(result.steps, steps)
 
   Slip { application, steps: in_safe_order(steps), holder }
 }
