@@ -94,6 +94,9 @@ and lasting.
 - Reversible steps keep the order in which they were submitted, and so do irreversible ones.
 - A step is offered to an alternate only after every office listed before it has saved a refusal.
   No office ever changes or forgets its answer to an offer.
+- A traveling slip doesn't change until the office that was asked has saved its answer. It turns
+  back, or stops for a person, only on a saved refusal, and only if every office of its next step
+  has refused. It waits for a person only after a refused undo or an irreversible step.
 - No step is done twice or undone twice.
 - A step is undone only by the office that did it, and only after all later ones have been undone.
 - An irreversible step is done only after all the reversible ones. From then on nothing is undone,

@@ -83,3 +83,52 @@ pub proof fn an_ending_is_true(network: Network, application: Text, step: Size) 
   prove if step < done { work[step].step == step }
   prove if step < done and slip.undone == done { work[2 * done - 1 - step].step == step }
 }
+
+// A step goes to one of its offices only just after each office listed before that one has refused.
+pub proof fn an_alternate_follows_refusals(network: Network, application: Text, task: Task) {
+  require network.journeys.has(application)
+
+  spec slip = network.journeys[application].slip
+
+  require slip.status() == :traveling(task) and task.direction is :perform
+
+  claim slip.steps.get(task.step) is some(step)
+    and step.offices.get(slip.refusals) == task.office
+    and every choice in 0..slip.refusals {
+      has_refused(
+        network.offices,
+        step.offices[choice],
+        application,
+        slip.serial - slip.refusals + choice,
+      )
+    }
+}
+
+// A slip is unwinding, unwound or waiting only if every office of its next step has saved a
+// refusal, the last one included.
+pub proof fn only_refusals_halt_a_slip(network: Network, application: Text) {
+  require network.journeys.has(application)
+
+  spec slip = network.journeys[application].slip
+
+  require slip.status() is :traveling(Task { direction: :undo, .. })
+    | :unwound
+    | :waiting_for_person
+
+  claim slip.steps.get(slip.done_by.size) is some(step) and slip.refusals == step.offices.size
+  claim any first in 1..slip.serial { was_refused_in_turn(slip, network.offices, first) }
+}
+
+// A slip waits only if its very last offer was refused, and there's nobody else to ask. That was an
+// undo, or else a step at its last office once something irreversible had been done.
+pub proof fn a_person_is_the_last_resort(network: Network, application: Text) {
+  require network.journeys.has(application)
+
+  spec slip = network.journeys[application].slip
+  spec work = network.journeys[application].work
+
+  require slip.status() is :waiting_for_person
+
+  claim has_just_been_refused(slip, network.offices)
+  claim slip.is_undo_refused or any task in work { is_irreversible(task, slip.steps) }
+}

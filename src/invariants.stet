@@ -22,6 +22,34 @@ spec fn keeps_history(before: Journeys, after: Journeys) -> Bool {
   }
 }
 
+// A traveling slip stays as it is until the office that was asked has saved an answer. It turns
+// back or stops only if that was a refusal, and work is done only if it was an acceptance.
+spec fn follows_answers(before: Journeys, after: Journeys, offices: Offices) -> Bool {
+  every application, earlier in before {
+    after.get(application) is some(later) and follows_answer(earlier, later, offices)
+  }
+}
+
+spec fn follows_answer(earlier: Journey, later: Journey, offices: Offices) -> Bool {
+  if later == earlier { return true }
+  :traveling(task) = earlier.slip.status() else return later.work == earlier.work
+  match saved_answer(offices, task.office, offer_id(earlier.slip)) {
+    none => false
+    some(:refused) => later.work == earlier.work and later.slip.holder == earlier.slip.holder
+    some(:accepted) =>
+      later.work == earlier.work + [task] and carries_on(later.slip, task.direction)
+  }
+}
+
+spec fn carries_on(slip: Slip, direction: Direction) -> Bool {
+  match slip.status() {
+    :traveling(task) => task.direction == direction
+    :completed => direction is :perform
+    :unwound => direction is :undo
+    :waiting_for_person => false
+  }
+}
+
 spec fn is_bound_for(slip: Slip, name: OfficeName) -> Bool {
   slip.status() is :traveling(task) and task.office == name
 }
@@ -85,17 +113,44 @@ spec fn lists_work(slip: Slip, work: [Task]) -> Bool {
   }
 }
 
-// Each office that the slip has passed over saved a refusal, in the offers just before this one.
+// Each office that the slip has passed over saved a refusal, and so did one that won't undo a step.
 spec fn has_real_refusals(slip: Slip, offices: Offices) -> Bool {
   opaque
 
-  :traveling(task) = slip.status() else return true
-  if task.direction is :undo { return true }
-  every choice, name in slip.steps[task.step].offices {
-    if choice < slip.refusals {
-      has_refused(offices, name, slip.application, slip.serial - slip.refusals + choice)
-    }
+  if slip.is_undo_refused and not has_just_been_refused(slip, offices) { return false }
+
+  // The step's refusals were the offers just before this one, unless offers of undos have followed.
+  latest = slip.serial - slip.refusals
+  if has_turned_back(slip) {
+    any first in 1..=latest { was_refused_in_turn(slip, offices, first) }
+  } else {
+    was_refused_in_turn(slip, offices, latest)
   }
+}
+
+spec fn has_turned_back(slip: Slip) -> Bool {
+  slip.is_undo_refused or slip.status() is :traveling(Task { direction: :undo, .. }) | :unwound
+}
+
+// The offices that the slip has passed over refused consecutive offers, from serial `first` on.
+spec fn was_refused_in_turn(slip: Slip, offices: Offices, first: Int) -> Bool {
+  step = slip.steps.get(slip.done_by.size) else return true
+  every choice, name in step.offices {
+    if choice < slip.refusals { has_refused(offices, name, slip.application, first + choice) }
+  }
+}
+
+// The offer just before this slip was refused by the only office, or the last, that could take it.
+spec fn has_just_been_refused(slip: Slip, offices: Offices) -> Bool {
+  done = slip.done_by.size
+  step = slip.steps.get(done) else return false
+  asked = if slip.is_undo_refused {
+    slip.done_by.get(done - slip.undone - 1)
+  } else {
+    step.offices.last()
+  }
+
+  asked is some(name) and has_refused(offices, name, slip.application, slip.serial - 1)
 }
 
 spec fn has_refused(
@@ -113,6 +168,18 @@ proof fn refusals_stay_real(slip: Slip, before: Offices, after: Offices) {
 
   about has_real_refusals(slip, after), keeps_answers(before, after)
   claim has_real_refusals(slip, after)
+}
+
+proof fn stays_genuine(
+  message: Message,
+  before: Offices,
+  after: Offices,
+  earlier: Journeys,
+  later: Journeys,
+) {
+  require is_genuine(message, before, earlier)
+  require keeps_answers(before, after) and follows_answers(earlier, later, after)
+  claim is_genuine(message, after, later)
 }
 
 proof fn one_more_refusal(slip: Slip, offices: Offices) {

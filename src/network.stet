@@ -53,6 +53,9 @@ pub type Network {
   // An answer is definite: no office ever changes or forgets one.
   claim every method { keeps_answers(old @offices, @offices) }
 
+  // Silence never moves a slip, and only a saved refusal turns it back or stops it.
+  claim every method { follows_answers(old @journeys, @journeys, @offices) }
+
 pub fn Network.new(office_names: [OfficeName]) -> Network {
   var offices = Map<OfficeName, Office>()
   for name in office_names { offices[name] = Office(name) }
@@ -98,8 +101,12 @@ pub fn Network.deliver(edit self, id: MessageId, verdict: Verdict) -> Outcome {
   prove every _, journey in @journeys { has_real_refusals(journey.slip, old @offices) }
 
   // If this delivery outdated an offer that's still in flight, that offer has a saved answer.
+  prove follows_answers(old @journeys, @journeys, @offices)
   prove every _, other in @mail.in_flight { is_genuine(other, old @offices, old @journeys) }
-  prove every _, other in @mail.in_flight { is_genuine(other, @offices, @journeys) }
+  prove every _, other in @mail.in_flight { is_genuine(other, @offices, @journeys) } by {
+    stays_genuine(other, old @offices, @offices, old @journeys, @journeys)
+  }
+
   prove every sent in reaction.messages { is_genuine(sent, @offices, @journeys) }
   Outcome { event: reaction.event, sent: @mail.post_all(reaction.messages) }
 }

@@ -36,6 +36,8 @@ pub type Slip {
 }
   claim @undone <= @done_by.size <= @steps.size
   claim @refusals < @serial
+  claim if @steps.get(@done_by.size) is some(step) { @refusals <= step.offices.size }
+  claim if @is_undo_refused { @undone < @done_by.size }
   claim has_irreversible_last(@steps)
 
   // Unwinding begins only once every office has refused a step, and if all before it can be undone.
