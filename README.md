@@ -102,6 +102,8 @@ and lasting.
 - An irreversible step is done only after all the reversible ones. From then on nothing is undone,
   and the slip is moving forward, waiting for a person or completed.
 - If a slip is completed, all its steps stand. If it's unwound, none does.
+- Each change to a slip brings it nearer to rest, unless a person resumes it. A slip that's
+  completed or unwound never changes again.
 
 ## What's only tested
 

@@ -50,6 +50,14 @@ spec fn carries_on(slip: Slip, direction: Direction) -> Bool {
   }
 }
 
+spec fn moves_at_most(application: ApplicationName, before: Journeys, after: Journeys) -> Bool {
+  every name, earlier in before {
+    after.get(name) is some(later)
+      and (later == earlier
+        or (name == application and later.slip.serial == earlier.slip.serial + 1))
+  }
+}
+
 spec fn is_bound_for(slip: Slip, name: OfficeName) -> Bool {
   slip.status() is :traveling(task) and task.office == name
 }

@@ -1,7 +1,7 @@
 // The offices and the messages between them, with no clock. The caller may deliver, lose or
 // duplicate any message, in any order, and chooses each office's verdict. To the network, a crash
 // is just the loss of some messages, since an office saves before it sends.
-part invariants, guarantees
+part invariants, guarantees, progress
 
 import ./office { Event, Message, OfferId, Office, Verdict, offer_id }
 import ./slip { ApplicationName, Direction, OfficeName, Slip, Step, Task, keeps_submitted_order }
@@ -56,6 +56,9 @@ pub type Network {
   // Silence never moves a slip, and only a saved refusal turns it back or stops it.
   claim every method { follows_answers(old @journeys, @journeys, @offices) }
 
+  // Unless a person steps in, a slip only ever gets nearer to rest, and then stays as it is.
+  claim every method except [resume] { only_gets_nearer(old @journeys, @journeys) }
+
 pub fn Network.new(office_names: [OfficeName]) -> Network {
   var offices = Map<OfficeName, Office>()
   for name in office_names { offices[name] = Office(name) }
@@ -82,19 +85,57 @@ pub fn Network.deliver(edit self, id: MessageId, verdict: Verdict) -> Outcome {
   prove is_genuine(message, @offices, @journeys)
   prove if message.body is :answer(offer, :accepted) { is_past(offer, @journeys) }
 
+  // An outdated copy has been accepted, so one that a refusal matches is the newest.
+  prove if message.body is :answer(offer, :refused)
+      and @offices.get(message.to) is some(office)
+      and office.copies.get(offer.application) is some(slip)
+      and slip.serial == offer.serial {
+    is_newest(slip, @journeys)
+  }
+
   reaction = match message.body {
     :offer(slip) => @offices[message.to].receive_offer(slip, verdict)
     :answer(offer, answer) => @offices[message.to].receive_answer(offer, answer)
   }
 
+  // Whatever the office saved follows from the newest slip of the message's application.
+  spec application = message.offer().application
+  spec newest = @journeys[application].slip
+  prove if reaction.event is :accepted(_, next) | :heard_refusal(next) {
+    next.application == application and next.serial == newest.serial + 1
+  }
+
+  prove reaction.event is not :took_in(_) | :resumed(_)
+
   observe(edit @journeys, reaction.event)
+  prove moves_at_most(application, old @journeys, @journeys)
+
+  // The one new answer that there can be is the recipient's, to the offer that was newest.
+  prove every name, office in @offices {
+    every offer, answer in office.answers { is_past_or_refusal(offer, answer, name, @journeys) }
+  }
+
+  // A copy that this delivery outdated has been replaced, or else accepted.
+  prove keeps_answers(old @offices, @offices)
+  prove if reaction.event is :accepted(task, _) {
+    newest.status() == :traveling(task)
+      and saved_answer(@offices, task.office, offer_id(newest)) == :accepted
+  }
+
+  prove if reaction.event is :heard_refusal(_) { message.to == newest.holder }
+  prove every name, office in @offices {
+    every key, slip in office.copies {
+      is_newest(slip, @journeys) or (old @offices)[name].copies.get(key) == slip
+    }
+  }
+
+  prove every _, office in @offices {
+    every _, slip in office.copies { is_newest_or_accepted(slip, @offices, @journeys) }
+  }
 
   // Any refusal that a slip counts was saved before this delivery, and still stands.
-  prove keeps_answers(old @offices, @offices)
   prove if reaction.event is :heard_refusal(next) { has_real_refusals(next, old @offices) } by {
-    if message.body is :answer(offer, _) {
-      one_more_refusal((old @journeys)[offer.application].slip, old @offices)
-    }
+    one_more_refusal(newest, old @offices)
   }
 
   prove if reaction.event is :accepted(_, next) { has_real_refusals(next, old @offices) }
@@ -108,11 +149,24 @@ pub fn Network.deliver(edit self, id: MessageId, verdict: Verdict) -> Outcome {
   }
 
   prove every sent in reaction.messages { is_genuine(sent, @offices, @journeys) }
+
+  prove only_gets_nearer(old @journeys, @journeys) by { an_answer_brings_rest_nearer(newest) }
+
   Outcome { event: reaction.event, sent: @mail.post_all(reaction.messages) }
 }
 
 // Returns none if the application isn't waiting for a person at that office.
 pub fn Network.resume(edit self, application: Str, office: Str) -> Outcome? {
+  // A waiting slip can always be set going again where it is. Nothing else is touched.
+  claim (result is not none)
+    == ((old @journeys).get(application) is some(journey)
+      and journey.slip.status() is :waiting_for_person
+      and journey.slip.holder == office)
+  claim if result is not none { @journeys[application].slip.status() is :traveling(_) }
+  claim every name, journey in old @journeys {
+    (name == application and result is not none) or @journeys.get(name) == journey
+  }
+
   reaction = try @offices[office].resume(application)
   observe(edit @journeys, reaction.event)
   Outcome { event: reaction.event, sent: @mail.post_all(reaction.messages) }
