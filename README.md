@@ -102,12 +102,14 @@ and lasting.
 - An irreversible step is done only after all the reversible ones. From then on nothing is undone,
   and the slip is moving forward, waiting for a person or completed.
 - If a slip is completed, all its steps stand. If it's unwound, none does.
-- Each change to a slip brings it nearer to rest, unless a person resumes it. A slip that's
-  completed or unwound never changes again.
+- A traveling slip's holder always has an offer to repeat. If that arrives, and so does any refusal,
+  the slip moves on. Each move brings it nearer to rest, and only a person can set it back, so a
+  bounded number of such exchanges leaves it completed, unwound or waiting.
+- A waiting slip can always be resumed at its holder. A completed or unwound one never changes.
 
 ## What's only tested
 
-- That slips make progress, and come to rest once the faults stop.
+- That timers and restarts really do repeat each offer, so that slips come to rest once faults stop.
 - That refusals lead to the outcome that a central coordinator would reach, despite other faults.
 - Reading scripts, the timing of faults and restarts, and the words of the trace and the summary.
 - That the program never panics. The proofs are about the calls that return.

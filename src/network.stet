@@ -79,6 +79,29 @@ pub fn Network.submit(edit self, application: Str, steps: [Step], office: Str) -
 
 // `verdict` is the recipient's, if the message is an offer that it hasn't seen.
 pub fn Network.deliver(edit self, id: MessageId, verdict: Verdict) -> Outcome {
+  spec arrived = (old @mail).in_flight[id]
+
+  // An offer of the newest slip gets an answer. An acceptance moves the slip on at once, and a
+  // refusal is sent to the holder, where it moves the slip on.
+  claim if arrived.body is :offer(slip) and is_newest(slip, old @journeys) {
+    match saved_answer(old @offices, arrived.to, offer_id(slip)) else verdict {
+      :accepted => result.event is :accepted(_, _) and is_past(offer_id(slip), @journeys)
+      :refused => result.event is not :accepted(_, _)
+        and is_newest(slip, @journeys)
+        and @mail.has_only(result.sent, Message {
+          from: arrived.to,
+          to: slip.holder,
+          body: :answer(offer_id(slip), :refused),
+        })
+    }
+  }
+
+  claim if arrived.body is :answer(offer, :refused)
+      and (old @journeys).get(offer.application) is some(journey)
+      and arrived.to == journey.slip.holder {
+    is_past(offer, @journeys)
+  }
+
   message = @mail.remove(id)
 
   // An acceptance is never about the newest slip, so it can't make an office drop that one.
@@ -173,6 +196,14 @@ pub fn Network.resume(edit self, application: Str, office: Str) -> Outcome? {
 }
 
 pub fn Network.repeat_offer(edit self, office: Str, offer: OfferId) -> List<MessageId> {
+  // The holder of a traveling slip can always offer it again.
+  claim if @journeys.get(offer.application) is some(journey)
+      and offer == offer_id(journey.slip)
+      and office == journey.slip.holder
+      and journey.slip.status() is :traveling(task) {
+    @mail.has_only(result, Message { from: office, to: task.office, body: :offer(journey.slip) })
+  }
+
   @mail.post_all(@offices[office].repeat_offer(offer))
 }
 
@@ -205,8 +236,17 @@ fn Mail.post_all(edit self, messages: [Message]) -> List<MessageId> {
     (old @in_flight).get(id) == message or messages.has(message)
   }
 
+  claim result.size == messages.size
+  claim every at, id in result { @in_flight.get(id) == messages[at] }
+
   var ids = List<MessageId>()
-  for message in messages { ids.push(@post(message)) }
+  for count, message in messages {
+    invariant ids.size == count
+    invariant every at, id in ids { id < @next_id and @in_flight.get(id) == messages[at] }
+
+    ids.push(@post(message))
+  }
+
   ids
 }
 

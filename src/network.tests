@@ -53,15 +53,22 @@ fn Network.play(edit self, move: Move) {
     :lose(number) => @lose(@pick(number) else return)
     :duplicate(number) => _ = @duplicate(@pick(number) else return)
     :repeat(number) => @repeat_offers(office_names[Int(number) % office_names.size])
-    :resume(number) => _ = @resume("bakery", office_names[Int(number) % office_names.size])
+    :resume(number) => for application in ["bakery", "cafe"] {
+      _ = @resume(application, office_names[Int(number) % office_names.size])
+    }
   }
 }
 
-test "after any disorder, two slips come to rest with one copy each" (moves: List<Move>) {
+fn after_disorder(moves: [Move]) -> Network {
   var network = Network(office_names)
   _ = network.submit("bakery", [permit(), publish()], "desk")
   _ = network.submit("cafe", [reserve(), inspect(), permit()], "registry")
   for move in moves { network.play(move) }
+  network
+}
+
+test "after any disorder, two slips come to rest with one copy each" (moves: List<Move>) {
+  var network = after_disorder(moves)
   for name in office_names { network.repeat_offers(name) }
   network.settle()
 
@@ -69,4 +76,18 @@ test "after any disorder, two slips come to rest with one copy each" (moves: Lis
     expect journey.slip.status() is not :traveling(_)
     expect network.keepers(application) == [journey.slip.holder]
   }
+}
+
+// The proof of `bring_to_rest` would also hold if it panicked, so this runs it.
+test "after any disorder, a few exchanges bring a slip to rest" (
+  moves: List<Move>,
+  verdicts: List<Verdict>,
+) {
+  var network = after_disorder(moves)
+
+  // The longest ways are permit, gazette and annex; and registry, annex, fire, permit and two
+  // undos.
+  expect bring_to_rest(edit network, "bakery", verdicts) <= 3
+  expect bring_to_rest(edit network, "cafe", verdicts) <= 6
+  for _, journey in network.journeys { expect journey.slip.status() is not :traveling(_) }
 }

@@ -123,6 +123,10 @@ fn Office.unanswered(self, id: OfferId) -> read Slip? {
 }
 
 pub fn Office.open_offers(self) -> List<OfferId> {
+  claim every _, slip in @copies {
+    if slip.status() is :traveling(_) { result.has(offer_id(slip)) }
+  }
+
   @copies.filter_map((_, slip) => if slip.status() is :traveling(_) {
     offer_id(slip)
   } else {
