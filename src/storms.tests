@@ -1,17 +1,21 @@
 // Plays generated scripts, and judges them only by what they print.
 import random
+import ./coordinator { Application, Refusal, Step }
 import ./script
 import ./simulation
 
 const offices: List<Text> = ["north", "south", "east", "west"]
-const applications: List<Text> = ["bakery", "cafe", "dairy"]
+const application_names: List<Text> = ["bakery", "cafe", "dairy"]
 
-// The step's undo, if it has one, is its name after "un".
-data Step { name: Text, offices: List<Text>, is_reversible: Bool }
+// A round is far longer than all the mishaps of a script can hold a slip up.
+const round_ticks = 100_000
+const last_round = 4
 
 // All the applications need the same steps, so they're in the same offices at the same time.
-fn draw_town(edit rng: random.Rng) -> (List<Step>, Text) {
-  var steps = List<Step>(), text = "offices {offices.join(" ")}\n"
+data Town { steps: List<Step>, applications: List<Application>, lines: Text }
+
+fn draw_town(edit rng: random.Rng) -> Town {
+  var steps = List<Step>(), applications = List<Application>(), lines = ""
   for number in 0..=rng.below(5) {
     step = Step {
       name: "step{number}",
@@ -20,16 +24,49 @@ fn draw_town(edit rng: random.Rng) -> (List<Step>, Text) {
     }
 
     ending = if step.is_reversible { "undo un{step.name}" } else { "irreversible" }
-    text.add("step {step.name} by {step.offices.join(" or ")} {ending}\n")
+    lines.add("step {step.name} by {step.offices.join(" or ")} {ending}\n")
     steps.push(step)
   }
 
   names = steps.map(step => step.name[..]).join(" ")
-  for name in applications {
-    text.add("submit {name} to {offices[rng.below(4)]} at {rng.below(5)} for {names}\n")
+  for name in application_names {
+    var application = Application { name, desk: offices[rng.below(4)], resumes: [] }
+    lines.add("submit {name} to {application.desk} at {rng.below(5)} for {names}\n")
+    for round in 1..=last_round {
+      if rng.chance(0.5) {
+        application.resumes.push(round)
+        lines.add("resume {name} at {round * round_ticks}\n")
+      }
+    }
+
+    applications.push(application)
   }
 
-  (steps, text)
+  Town { steps, applications, lines }
+}
+
+// Refusals of steps and of undos, and the lines that inject them.
+fn draw_refusals(edit rng: random.Rng, steps: [Step]) -> (List<Refusal>, Text) {
+  var refusals = List<Refusal>(), lines = ""
+  chance = [0.35, 0.6][rng.below(2)]
+  for step in steps {
+    var actions: List<Text> = [step.name]
+    if step.is_reversible { actions.push("un{step.name}") }
+    for action in actions {
+      for office in step.offices {
+        if not rng.chance(chance) { continue }
+        times: Int? = if rng.chance(0.4) { none } else { 1 + rng.below(2) }
+        refusals.push(Refusal { action, office, times })
+        line = "refuse {action} by {office}"
+        lines.add(match times {
+          none => "{line}\n"
+          some(count) => application_names.map(name => "{line} for {name} times {count}\n").join("")
+        })
+      }
+    }
+  }
+
+  (refusals, lines)
 }
 
 // Faults of every kind except refusals and permanent crashes.
@@ -53,48 +90,30 @@ fn draw_mishaps(edit rng: random.Rng) -> Text {
   text
 }
 
-fn play(text: Str, seed: Int) -> Text {
+fn play(lines: Str, seed: Int) -> Text {
   var output = ""
-  simulation.run(script.parse(text), seed, lines => output.add(lines))
+  simulation.run(
+    script.parse("offices {offices.join(" ")}\n{lines}"),
+    seed,
+    text => output.add(text),
+  )
   output
 }
 
-// What a central coordinator on a perfect network would report. `refusals` has "STEP by OFFICE".
-fn coordinated(steps: [Step], refusals: [Text]) -> Text {
-  var work = "", way_back = "", can_go_back = true
-  for step in steps.filter(step => step.is_reversible)
-      + steps.filter(step => not step.is_reversible) {
-    office = step.offices.first_where(office => not refusals.has("{step.name} by {office}")) else {
-      if can_go_back {
-        return "unwound, since {step.name} was refused\n{work}{way_back}"
-      }
-
-      last_office = work.words().last() else panic("a step was done")
-      return "waiting for a person at {last_office}, since {step.name} was refused\n{work}"
-    }
-
-    work.add("  {step.name} by {office}\n")
-    way_back = "  un{step.name} by {office}\n{way_back}"
-    can_go_back = can_go_back and step.is_reversible
-  }
-
-  "completed\n{work}"
+// An application's part of the summary, without its name.
+fn summary_of(output: Str, application: Str) -> Text {
+  rest = output.cut_text("\n{application}: ").1 else panic("every application is summed up")
+  "{rest.cut_text("\n\n").0.trim_end()}\n"
 }
 
 test "crashes and a bad network don't change what a coordinator would have done" (seed: u32) {
   var rng = random.new(seed)
-  (steps, town) = draw_town(edit rng)
-  var refusals = List<Text>()
-  for step in steps {
-    for office in step.offices {
-      if rng.chance(0.35) { refusals.push("{step.name} by {office}") }
-    }
-  }
-
-  text = town + refusals.map(refusal => "refuse {refusal}\n").join("") + draw_mishaps(edit rng)
-  output = play(text, 0) + "\n"
-  for name in applications {
-    expect output.contains("\n{name}: {coordinated(steps, refusals)}\n")
+  town = draw_town(edit rng)
+  (refusals, refusal_lines) = draw_refusals(edit rng, town.steps)
+  output = play(town.lines + refusal_lines + draw_mishaps(edit rng), 0)
+  for application in town.applications {
+    expect summary_of(output, application.name)
+      == coordinator.summary(application, town.steps, refusals)
   }
 }
 
@@ -148,12 +167,12 @@ fn audit(output: Str, application: Str, steps: [Step]) {
 
 test "every trace of chaos keeps the rules, and every slip comes to rest" (seed: u32) {
   var rng = random.new(seed)
-  (steps, town) = draw_town(edit rng)
-  var text = "{town}chaos {rng.below(40)} percent until 1000\n"
-  for name in applications {
+  town = draw_town(edit rng)
+  var text = "{town.lines}chaos {rng.below(40)} percent until 1000\n"
+  for name in application_names {
     for _ in 0..3 { text.add("resume {name} at {rng.below(1200)}\n") }
   }
 
   output = play(text, seed)
-  for name in applications { audit(output, name, steps) }
+  for name in application_names { audit(output, name, town.steps) }
 }

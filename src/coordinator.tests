@@ -1,0 +1,82 @@
+// What a central coordinator on a perfect network would report. It shares no code with the offices.
+
+// The step's undo, if it has one, is its name after "un".
+pub data Step { name: Text, offices: List<Text>, is_reversible: Bool }
+
+// An office turns an action down each time, or else just the first few times for each application.
+pub data Refusal { action: Text, office: Text, times: Int? }
+
+// Time passes in rounds, each long enough for a slip to go as far as it can. An application is
+// handed in during round 0, and a person comes to resume it at the start of some later rounds.
+pub data Application { name: Text, desk: Text, resumes: List<Int> }
+
+type Coordinator {
+  application: Application,
+  refusals: List<Refusal>,
+  holder: Text,
+  round: Int = 0,
+  work: Text = "",
+}
+
+// The application can go no further.
+data Halt { ending: Text }
+
+// The application's part of the summary, without its name.
+pub fn summary(application: Application, steps: [Step], refusals: [Refusal]) -> Text {
+  var coordinator = Coordinator { application, refusals, holder: application.desk }
+  ending = coordinator.carry_out(steps) catch halt { halt.ending }
+  "{ending}\n{coordinator.work}"
+}
+
+fn Coordinator.carry_out(edit self, steps: [Step]) -> Text {
+  var done = List<(Step, Text)>()
+  for step in steps.filter(step => step.is_reversible)
+      + steps.filter(step => not step.is_reversible) {
+    while not @ask_in_turn(step) {
+      if done.all(((earlier, _)) => earlier.is_reversible) {
+        @unwind(done)
+        return "unwound, since {step.name} was refused"
+      }
+
+      @wait_for_person(step.name)
+    }
+
+    done.push((step, @holder))
+  }
+
+  "completed"
+}
+
+fn Coordinator.unwind(edit self, done: [(Step, Text)]) {
+  for (step, office) in reverse done {
+    while not @ask("un{step.name}", office) { @wait_for_person("undoing {step.name}") }
+  }
+}
+
+// Returns whether any of the step's offices did it.
+fn Coordinator.ask_in_turn(edit self, step: Step) -> Bool {
+  for office in step.offices {
+    if @ask(step.name, office) { return true }
+  }
+
+  false
+}
+
+// Returns whether the office did it.
+fn Coordinator.ask(edit self, action: Str, office: Str) -> Bool {
+  for edit refusal in @refusals {
+    if refusal.action == action and refusal.office == office and refusal.times != 0 {
+      refusal.times = refusal.times.map(times => times - 1)
+      return false
+    }
+  }
+
+  @work.add("  {action} by {office}\n")
+  @holder = office
+  true
+}
+
+fn Coordinator.wait_for_person(edit self, refused: Str) {
+  waiting = Halt { ending: "waiting for a person at {@holder}, since {refused} was refused" }
+  @round = @application.resumes.filter(round => round > @round).min() else fail waiting
+}
