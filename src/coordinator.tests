@@ -10,9 +10,13 @@ pub data Refusal { action: Text, office: Text, times: Int? }
 // handed in during round 0, and a person comes to resume it at the start of some later rounds.
 pub data Application { name: Text, desk: Text, resumes: List<Int> }
 
+// The offices that go down for good, each at the very start of a round.
+pub type Closings = Map<Text, Int>
+
 type Coordinator {
   application: Application,
   refusals: List<Refusal>,
+  closings: Closings,
   holder: Text,
   round: Int = 0,
   work: Text = "",
@@ -22,13 +26,19 @@ type Coordinator {
 data Halt { ending: Text }
 
 // The application's part of the summary, without its name.
-pub fn summary(application: Application, steps: [Step], refusals: [Refusal]) -> Text {
-  var coordinator = Coordinator { application, refusals, holder: application.desk }
+pub fn summary(
+  application: Application,
+  steps: [Step],
+  refusals: [Refusal],
+  closings: Closings,
+) -> Text {
+  var coordinator = Coordinator { application, refusals, closings, holder: application.desk }
   ending = coordinator.carry_out(steps) catch halt { halt.ending }
   "{ending}\n{coordinator.work}"
 }
 
 fn Coordinator.carry_out(edit self, steps: [Step]) -> Text {
+  if @is_closed(@holder) { return "never taken in" }
   var done = List<(Step, Text)>()
   for step in steps.filter(step => step.is_reversible)
       + steps.filter(step => not step.is_reversible) {
@@ -64,6 +74,10 @@ fn Coordinator.ask_in_turn(edit self, step: Step) -> Bool {
 
 // Returns whether the office did it.
 fn Coordinator.ask(edit self, action: Str, office: Str) -> Bool {
+  if @is_closed(office) {
+    fail Halt { ending: "stuck at {@holder}, on its way to {office} for {action}" }
+  }
+
   for edit refusal in @refusals {
     if refusal.action == action and refusal.office == office and refusal.times != 0 {
       refusal.times = refusal.times.map(times => times - 1)
@@ -79,4 +93,9 @@ fn Coordinator.ask(edit self, action: Str, office: Str) -> Bool {
 fn Coordinator.wait_for_person(edit self, refused: Str) {
   waiting = Halt { ending: "waiting for a person at {@holder}, since {refused} was refused" }
   @round = @application.resumes.filter(round => round > @round).min() else fail waiting
+  if @is_closed(@holder) { fail waiting }
+}
+
+fn Coordinator.is_closed(self, office: Str) -> Bool {
+  @closings.get(office) is some(round) and round <= @round
 }

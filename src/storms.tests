@@ -1,6 +1,6 @@
 // Plays generated scripts, and judges them only by what they print.
 import random
-import ./coordinator { Application, Refusal, Step }
+import ./coordinator { Application, Closings, Refusal, Step }
 import ./script
 import ./simulation
 
@@ -106,15 +106,31 @@ fn summary_of(output: Str, application: Str) -> Text {
   "{rest.cut_text("\n\n").0.trim_end()}\n"
 }
 
-test "crashes and a bad network don't change what a coordinator would have done" (seed: u32) {
-  var rng = random.new(seed)
+fn compare_with_coordinator(edit rng: random.Rng, closings: Closings) {
   town = draw_town(edit rng)
   (refusals, refusal_lines) = draw_refusals(edit rng, town.steps)
-  output = play(town.lines + refusal_lines + draw_mishaps(edit rng), 0)
+
+  // These lines come first, so that an office closes before a person of the same tick gets in.
+  closing_lines = closings
+    .map((office, round) => "crash {office} at {round * round_ticks} down forever\n")
+    .join("")
+  output = play(closing_lines + town.lines + refusal_lines + draw_mishaps(edit rng), 0)
   for application in town.applications {
     expect summary_of(output, application.name)
-      == coordinator.summary(application, town.steps, refusals)
+      == coordinator.summary(application, town.steps, refusals, closings)
   }
+}
+
+test "crashes and a bad network don't change what a coordinator would have done" (seed: u32) {
+  var rng = random.new(seed)
+  compare_with_coordinator(edit rng, Map())
+}
+
+test "an office that's down for good stops just the slips that need it" (seed: u32) {
+  var rng = random.new(seed)
+  var closings: Closings = Map()
+  for office in rng.sample(offices, 1 + rng.below(2)) { closings[office] = rng.below(last_round) }
+  compare_with_coordinator(edit rng, closings)
 }
 
 // Follows one application through a trace, and expects each line to keep the spec's rules.
