@@ -1,11 +1,13 @@
 // Plays generated scripts, and judges them only by what they print.
 import random
+import ./audit { audit }
 import ./coordinator { Application, Closings, Refusal, Step }
 import ./script
 import ./simulation
 
 const offices: List<Text> = ["north", "south", "east", "west"]
 const application_names: List<Text> = ["bakery", "cafe", "dairy"]
+const kinds: List<Text> = ["offer", "acceptance", "refusal", "message"]
 
 // A round is far longer than all the mishaps of a script can hold a slip up.
 const round_ticks = 100_000
@@ -74,7 +76,7 @@ fn draw_mishaps(edit rng: random.Rng) -> Text {
   var text = ""
   for _ in 0..rng.below(20) {
     office = offices[rng.below(4)]
-    kind = ["offer", "acceptance", "refusal", "message"][rng.below(4)]
+    kind = kinds[rng.below(4)]
     ticks = 1 + rng.below(30)
     filter = "since {rng.below(30)} times {1 + rng.below(4)}"
     text.add(match rng.below(6) {
@@ -133,62 +135,38 @@ test "an office that's down for good stops just the slips that need it" (seed: u
   compare_with_coordinator(edit rng, closings)
 }
 
-// Follows one application through a trace, and expects each line to keep the spec's rules.
-fn audit(output: Str, application: Str, steps: [Step]) {
-  var standing = List<Text>(), done = Set<Text>(), refusals = Set<Text>(), accepted = Set<Text>()
-  var is_unwinding = false, can_go_back = true
-  for line in output.lines() {
-    words = line.words().list()
-    if words.get(1) != application { continue }
-    match words[2..] {
-      [office, "refuses", "slip", _, "for", action] => refusals.add("{action} by {office}")
-      [sender, "offers", "slip", _, "to", recipient, "for", action] => {
-        step = steps.first_where(step => step.name == action) else continue
-        office = if recipient == "itself" { sender } else { recipient }
-        choice = step.offices.find_where(name => name == office) else panic("not its office")
-        expect step.offices[..choice].all(earlier => refusals.has("{action} by {earlier}"))
-      }
-      [office, "accepts", "slip", serial, "and", "does", name] => {
-        expect not is_unwinding and not done.has(name)
-        if steps.any(step => step.name == name and not step.is_reversible) {
-          expect steps.all(step => done.has(step.name) or not step.is_reversible)
-          can_go_back = false
-        }
-
-        done.add(name)
-        standing.push("{name} by {office}")
-        accepted.add("{office} {serial},")
-      }
-      [office, "accepts", "slip", serial, "and", "undoes", name, ..] => {
-        expect can_go_back and standing.pop() == "{name} by {office}"
-        is_unwinding = true
-        accepted.add("{office} {serial},")
-      }
-      [_, "hears", "that", office, "accepted", "slip", serial, "and", "drops", ..] =>
-        expect accepted.has("{office} {serial}")
-      [_, "is", "told", "by", "a", "person", ..] => refusals.clear()
-      else => {}
-    }
-  }
-
-  if standing.size == steps.size {
-    expect output.contains("\n{application}: completed")
-  } else if standing.is_empty() {
-    expect output.contains("\n{application}: unwound")
-  } else {
-    expect output.contains("\n{application}: waiting for a person")
-    expect not can_go_back or refusals.has("un{standing[standing.size - 1]}")
-  }
-}
-
-test "every trace of chaos keeps the rules, and every slip comes to rest" (seed: u32) {
-  var rng = random.new(seed)
+// Returns the output.
+fn audit_chaos(edit rng: random.Rng, seed: Int, more_lines: Str) -> Text {
   town = draw_town(edit rng)
-  var text = "{town.lines}chaos {rng.below(40)} percent until 1000\n"
+  var text = "{more_lines}{town.lines}chaos {rng.below(40)} percent until 1000\n"
   for name in application_names {
     for _ in 0..3 { text.add("resume {name} at {rng.below(1200)}\n") }
   }
 
   output = play(text, seed)
-  for name in application_names { audit(output, name, town.steps) }
+  for application in town.applications {
+    audit(output, application, town.steps, summary_of(output, application.name))
+  }
+
+  output
+}
+
+test "every trace of chaos keeps the rules, and every slip comes to rest" (seed: u32) {
+  var rng = random.new(seed)
+  expect not audit_chaos(edit rng, seed, "").contains("down for good")
+}
+
+test "an office can go down for good at any moment, and the rules still hold" (seed: u32) {
+  var rng = random.new(seed), crashes = ""
+  for office in rng.sample(offices, 1 + rng.below(2)) {
+    kind = kinds[rng.below(4)]
+    tick = rng.below([5, 30, 200][rng.below(3)])
+    crashes.add(match rng.below(3) {
+      0 => "crash {office} before {kind} down forever since {tick}\n"
+      1 => "crash {office} after {kind} down forever since {tick}\n"
+      else => "crash {office} at {tick} down forever\n"
+    })
+  }
+
+  _ = audit_chaos(edit rng, seed, crashes)
 }
