@@ -21,6 +21,7 @@ type Simulation {
   faults: Faults,
   outages: Outages = Outages(),
   agenda: Agenda<Job> = Agenda(),
+  endless_offers: Set<OfferId> = Set(),  // those that the trace has said will never be answered
   application_width: Int,
   office_width: Int,
   unprinted: Text = "",
@@ -159,6 +160,8 @@ fn Simulation.repeat_offer(edit self, office: Str, offer: OfferId, wait: Tick) {
     if @outages.is_down_for_good(to) {
       // The office can't know that, and would go on for ever. The simulation has to end.
       @network.lose(id)
+      if @endless_offers.has(offer) { continue }
+      @endless_offers.add(offer)
       @note(offer.application, office, "keeps offering slip {offer.serial} to {to} (not shown)")
     } else {
       @send(id, wait, is_repeat: true)

@@ -162,6 +162,12 @@ test "an office that's silent for good isn't passed over, even if it meant to re
     """)
 }
 
+test "an endless offer is mentioned once, however often its sender restarts" {
+  output =
+    play(["crash registry at 0 down forever", "crash desk at 10 down 5", "crash desk at 30 down 5"])
+  expect output.count("keeps offering") == 1
+}
+
 test "the summary counts a step that an office did just before it went down for good" {
   output = play(["crash registry after offer down forever"])
   expect output.contains(
