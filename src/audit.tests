@@ -10,6 +10,7 @@ type Audit {
   standing: List<Text> = [],    // "STEP by OFFICE", for each that's done and not undone
   refusals: Set<Text> = Set(),  // "ACTION by OFFICE", unless a person has said to ask again
   accepted: Set<Text> = Set(),  // "OFFICE SERIAL,"
+  refused: Set<Text> = Set(),   // "OFFICE SERIAL"
   is_unwinding: Bool = false,
   can_go_back: Bool = true,
 }
@@ -47,7 +48,10 @@ fn offices_down_at_end(output: Str) -> Set<Text> {
 fn Audit.read(edit self, words: [Str]) {
   match words {
     [office, "saves", ..] => @holder = office
-    [office, "refuses", "slip", _, "for", action] => @refusals.add("{action} by {office}")
+    [office, "refuses", "slip", serial, "for", action] => {
+      @refusals.add("{action} by {office}")
+      @refused.add("{office} {serial}")
+    }
     [sender, "offers", "slip", _, "to", recipient, "for", action] => {
       expect @holder == sender
       step = @steps.first_where(step => step.name == action) else {
@@ -78,6 +82,8 @@ fn Audit.read(edit self, words: [Str]) {
       @accepted.add("{office} {serial},")
       @work.add("  {undo} by {office}\n")
     }
+    [sender, "hears", "that", office, "refused", "slip", serial] =>
+      expect @holder == sender and @refused.has("{office} {serial}")
     [_, "hears", "that", office, "accepted", "slip", serial, "and", "drops", ..] =>
       expect @accepted.has("{office} {serial}")
     // A slip that can go back was waiting for an undo, and its step stays refused.

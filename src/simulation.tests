@@ -196,3 +196,75 @@ test "a restarted office repeats one offer a tick" {
   expect output.contains(" 10 bakery desk has no answer")
   expect output.contains(" 11 cafe desk has no answer")
 }
+
+test "what an office sends to itself takes no time, and only a crash can lose it" {
+  cafe = "submit cafe to registry for reserve"
+  fault = each("lose offer", "delay offer by 9", "duplicate offer after 9")
+  output = play([cafe, "{fault} for cafe"])
+  expect output.contains(" 0 cafe registry accepts slip 1") and output.ends_with("never struck.")
+  expect play([cafe, "crash registry at 0 down 7"]).contains(" 7 cafe registry accepts slip 1")
+}
+
+test "script lines for a tick happen in order, and before its messages arrive" {
+  crash = "crash registry at 1 down 9"
+  cafe = "submit cafe to registry at 1 for inspect"
+  expect play([cafe, crash]).contains(" 1 cafe registry takes in")
+  expect play([crash, cafe]).contains(" 10 cafe registry takes in")
+  expect play([crash]).contains(" 1 bakery !! the offer of slip 1 from desk to registry finds the")
+}
+
+// The desk's first offer is sent at tick 0, and arrives at tick 1.
+fn strikes(fault: Str) -> Bool { not play([fault]).ends_with("never struck.") }
+
+test strikes {
+  "lose offer from desk until 1"               => true
+  "lose offer from desk since 1"               => false
+  "delay offer by 2 from desk until 1"         => true
+  "delay offer by 2 from desk since 1"         => false
+  "duplicate offer after 2 from desk until 1"  => true
+  "duplicate offer after 2 from desk since 1"  => false
+  "crash registry before offer down 2 until 1" => false
+  "crash registry before offer down 2 since 1" => true
+  "crash registry after offer down 2 until 1"  => false
+  "crash registry after offer down 2 since 1"  => true
+}
+
+test "a fault strikes only its own kind of message" {
+  fault = each(
+    "lose KIND",
+    "delay KIND by 2",
+    "duplicate KIND after 2",
+    "crash registry before KIND down 2",
+    "crash registry after KIND down 2",
+  )
+  kind = each("offer", "acceptance", "refusal", "message")
+  expect strikes(fault.replace("KIND", kind)) == (kind != "refusal")
+}
+
+test "a fault with an end strikes every time until then" {
+  expect play(["lose offer until 13"]).count("is lost") == 3
+  expect play(["lose offer until 13 times 2"]).count("is lost") == 2
+}
+
+test "only the first fault that fits strikes, and the summary names each that never did" {
+  output =
+    play(["delay offer by 2 until 1", "lose offer until 1", "duplicate offer after 2 until 1"])
+  expect output.contains(" 3 bakery registry accepts slip 1")
+  expect output.ends_with(
+    "\n\nThe fault on line 8 never struck.\nThe fault on line 9 never struck."
+  )
+}
+
+test "each save shows what's left to do, or to undo" {
+  output = play(["refuse permit", "refuse release times 1", "resume bakery at 20"])
+  expect output.lines().filter_map(line => line.cut_text(" saves slip ").1) == [
+    "1 [to do: reserve, inspect, permit, publish]",
+    "2 [to do: inspect, permit, publish; way back: release at registry]",
+    "3 [to do: permit, publish; way back: cancel at fire, release at registry]",
+    "4 [unwinding: cancel at fire, release at registry]",
+    "5 [unwinding: release at registry]",
+    "6 [waiting for a person; unwinding: release at registry]",
+    "7 [unwinding: release at registry]",
+    "8 [unwound]",
+  ]
+}
