@@ -90,7 +90,6 @@ pub fn bring_to_rest(edit network: Network, application: Str, verdicts: [Verdict
 
   var exchanges = 0
   while network.journeys[application].slip.status() is :traveling(_) {
-    invariant network.journeys.has(application)
     invariant exchanges + offers_left(network.journeys[application].slip)
       <= offers_left((old network).journeys[application].slip)
     decreases offers_left(network.journeys[application].slip)
