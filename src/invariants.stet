@@ -23,7 +23,8 @@ spec fn keeps_history(before: Journeys, after: Journeys) -> Bool {
 }
 
 // A traveling slip stays as it is until the office that was asked has saved an answer. It turns
-// back or stops only if that was a refusal, and work is done only if it was an acceptance.
+// back or stops only if that was a refusal, which passes over just that office. Work is done only
+// if it was an acceptance.
 spec fn follows_answers(before: Journeys, after: Journeys, offices: Offices) -> Bool {
   every application, earlier in before {
     after.get(application) is some(later) and follows_answer(earlier, later, offices)
@@ -35,7 +36,9 @@ spec fn follows_answer(earlier: Journey, later: Journey, offices: Offices) -> Bo
   :traveling(task) = earlier.slip.status() else return later.work == earlier.work
   match saved_answer(offices, task.office, offer_id(earlier.slip)) {
     none => false
-    some(:refused) => later.work == earlier.work and later.slip.holder == earlier.slip.holder
+    some(:refused) => later.work == earlier.work
+      and later.slip.holder == earlier.slip.holder
+      and later.slip.refusals <= earlier.slip.refusals + 1
     some(:accepted) =>
       later.work == earlier.work + [task] and carries_on(later.slip, task.direction)
   }

@@ -173,6 +173,7 @@ pub fn Network.deliver(edit self, id: MessageId, verdict: Verdict) -> Outcome {
 
   prove every sent in reaction.messages { is_genuine(sent, @offices, @journeys) }
 
+  // Either answer to the newest slip leaves fewer offers to make.
   prove only_gets_nearer(old @journeys, @journeys) by { an_answer_brings_rest_nearer(newest) }
 
   Outcome { event: reaction.event, sent: @mail.post_all(reaction.messages) }
@@ -180,7 +181,7 @@ pub fn Network.deliver(edit self, id: MessageId, verdict: Verdict) -> Outcome {
 
 // Returns none if the application isn't waiting for a person at that office.
 pub fn Network.resume(edit self, application: Str, office: Str) -> Outcome? {
-  // A waiting slip can always be set going again where it is. Nothing else is touched.
+  // A waiting slip can always be set going again where it is. No other slip changes.
   claim (result is not none)
     == ((old @journeys).get(application) is some(journey)
       and journey.slip.status() is :waiting_for_person
