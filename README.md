@@ -107,18 +107,38 @@ and lasting.
   bounded number of such exchanges leaves it completed, unwound or waiting.
 - A waiting slip can always be resumed at its holder. A completed or unwound one never changes.
 
+## Where the proofs stop
+
+They're about the offices and a network with no clock, which the simulation drives. They cover the
+calls that return, and they go by an onlooker's record of the work that offices report, since no
+real step is carried out. They show that a slip comes to rest if its offers are repeated and get
+through, but not that anything repeats them.
+
 ## What's only tested
 
-- That timers and restarts really do repeat each offer, so that slips come to rest once faults stop.
-- That refusals lead to the outcome that a central coordinator would reach, despite other faults.
+- That an office sends each offer, and that timers and restarts repeat it, so that slips do come to
+  rest once the faults stop.
+- That the summary is exactly what a central coordinator would report, despite crashes and a bad
+  network. The generated scripts have refused steps and undos, resumes, and offices that go down for
+  good while nothing is moving.
+- That traces of chaos keep the rules above, even if an office goes down for good in mid-exchange.
+  A slip is stuck only if its holder or the office that it needs is down for good, and is never
+  taken in only if its first office is.
+- That a resumed slip asks again for what was refused, from the first office.
 - Reading scripts, the timing of faults and restarts, and the words of the trace and the summary.
-- That the program never panics. The proofs are about the calls that return.
+- That the program never panics.
+
+## What's checked at run time
+
+The program would panic on a message for an office that doesn't exist, or on a second application of
+the same name. Reading a script refuses both, which is only tested.
 
 ## The code
 
 | In src/ | Job |
 |-|-|
 | slip, office | The rules that each office follows |
-| network, invariants, guarantees | All the offices and their messages, and what's proved of them |
+| network, invariants, guarantees, progress | All the offices and their messages, and what's proved of them |
 | simulation, agenda, faults, outages | Time, and what goes wrong in it |
 | main, script, line, wording | The command, its input and its output |
+| storms, coordinator, audit (.tests) | Generated scripts, and the two judges of what they print |
