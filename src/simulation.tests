@@ -184,6 +184,28 @@ test "a person waits for an office to restart" {
   expect resumed.contains(" 25 bakery permits is told by a person") and resumed.ends_with(completed)
 }
 
+test "a person gets in even if the office goes down again on the tick of its restart" {
+  output = play([
+    "crash fire at 0 down 7",
+    "delay offer by 5 to fire",
+    "submit cafe to fire at 2 for reserve",
+    "crash fire before offer down forever",
+  ])
+  expect output.contains(" 7 fire restarts\n 7 cafe fire takes in the application\n")
+  expect output.contains(" 7 bakery fire !! crashes") and output.contains("cafe: completed")
+}
+
+test "a person keeps their place at the door if the outage gets longer" {
+  output = play([
+    "crash annex at 0 down 7",
+    "submit cafe to annex at 1 for reserve",
+    "crash annex at 2 down 20",
+    "submit dairy to annex at 3 for reserve",
+  ])
+  expect output.contains(" 22 annex restarts\n 22 cafe annex takes in the application\n")
+  expect output.count("waits at the door") == 2
+}
+
 test "overlapping outages end with the last of them" {
   output = play(["crash annex at 1 down 9", "crash annex at 2 down 20", "crash annex at 3 down 1"])
   expect output.count("restarts") == 1 and output.contains(" 22 annex restarts")
