@@ -4,6 +4,7 @@ import ./audit { audit }
 import ./coordinator { Application, Closings, Refusal, Step }
 import ./script
 import ./simulation
+import ./timekeeper
 
 const offices: List<Text> = ["north", "south", "east", "west"]
 const application_names: List<Text> = ["bakery", "cafe", "dairy"]
@@ -92,6 +93,7 @@ fn draw_mishaps(edit rng: random.Rng) -> Text {
   text
 }
 
+// Returns the output, which has to satisfy the timekeeper.
 fn play(lines: Str, seed: Int) -> Text {
   var output = ""
   simulation.run(
@@ -99,6 +101,7 @@ fn play(lines: Str, seed: Int) -> Text {
     seed,
     text => output.add(text),
   )
+  timekeeper.check(output)
   output
 }
 
@@ -169,4 +172,16 @@ test "an office can go down for good at any moment, and the rules still hold" (s
   }
 
   _ = audit_chaos(edit rng, seed, crashes)
+}
+
+// Everything happens within a few ticks, so outages overlap, and end as people and messages arrive.
+test "a crowd of short outages keeps time" (seed: u32) {
+  var rng = random.new(seed), lines = draw_town(edit rng).lines
+  for number in 0..12 {
+    lines.add("crash {offices[rng.below(4)]} at {rng.below(20)} down {1 + rng.below(8)}\n")
+    lines.add("submit shop{number} to {offices[rng.below(4)]} at {rng.below(20)} for step0\n")
+    lines.add("resume {application_names[rng.below(3)]} at {rng.below(60)}\n")
+  }
+
+  _ = play("{lines}{draw_mishaps(edit rng)}chaos {rng.below(30)} percent until 60", seed)
 }
