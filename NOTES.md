@@ -26,7 +26,8 @@
 - A restarted office repeats its unanswered offers, one a tick, and its waits begin again at 4.
 - An offer to an office that's down for good would be repeated for ever, so the trace says that once.
 - What an office sends to itself takes no time, and only a crash can lose it.
-- A person who finds an office down, to submit or to resume, waits until it restarts.
+- A person who finds an office down, to submit or to resume, waits until it restarts. Those who
+  waited are then served first, in the order they came.
 - Resuming a slip that isn't waiting does nothing, and the trace says so.
 - An application whose first step is refused everywhere counts as unwound.
 - The office where a slip ends keeps it.

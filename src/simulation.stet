@@ -21,6 +21,7 @@ type Simulation {
   faults: Faults,
   outages: Outages = Outages(),
   agenda: Agenda<Job> = Agenda(),
+  at_door: Map<OfficeName, List<Cue>> = Map(),  // the errands that wait for a restart, in order
   endless_offers: Set<OfferId> = Set(),  // those that the trace has said will never be answered
   application_width: Int,
   office_width: Int,
@@ -55,14 +56,20 @@ fn Simulation.new(script: Script, seed: Int) -> Simulation {
 
 fn Simulation.perform(edit self, job: Job) {
   match job {
-    :cue(:submit(application, office, steps)) => @submit(application, office, steps)
-    :cue(:resume(application)) => @resume(application)
-    :cue(:crash(office, downtime)) => @crash("", office, downtime, "")
+    :cue(cue) => @follow(cue)
     :arrival(id) => @deliver(id)
     :timeout(timer) => if timer.crash_count == @outages.crash_count(timer.office) {
       @repeat_offer(timer.office, timer.offer, timer.next_wait)
     }
     :restart(office) => @restart(office)
+  }
+}
+
+fn Simulation.follow(edit self, cue: Cue) {
+  match cue {
+    :submit(application, office, steps) => @submit(application, office, steps)
+    :resume(application) => @resume(application)
+    :crash(office, downtime) => @crash("", office, downtime, "")
   }
 }
 
@@ -90,11 +97,11 @@ fn Simulation.waiting_at(self, application: Str) -> OfficeName? {
   if slip.status() is :waiting_for_person { slip.holder } else { none }
 }
 
-// Returns whether the office is up. A person who finds it down comes back when it restarts.
+// Returns whether the office is up. A person who finds it down joins the queue at its door.
 fn Simulation.get_in(edit self, application: Str, office: Str, take errand: Cue) -> Bool {
-  downtime = @outages.remaining(office, @agenda.now) else return true
+  if not @outages.is_down(office) { return true }
   @note(application, office, "is down, so a person waits at the door")
-  if downtime is :ticks(ticks) { @agenda.add(ticks, :cue(errand)) }
+  @at_door.get_or_insert(office, []).push(errand)
   false
 }
 
@@ -137,6 +144,7 @@ fn Simulation.restart(edit self, office: Str) {
   @note("", office, "restarts")
   offers = @network.offices[office].open_offers()
   for turn, offer in offers { @set_timer(office, offer, turn, first_wait) }
+  for errand in @at_door.swap_remove(office) else [] { @follow(errand) }
 }
 
 // An office only decides on a new offer, so no other message uses up a scripted refusal.
