@@ -206,6 +206,17 @@ test "a person keeps their place at the door if the outage gets longer" {
   expect output.count("waits at the door") == 2
 }
 
+test "an office is up for all of the tick on which its outage ends" {
+  expect play(["crash registry at 0 down 1"]).contains(" 1 bakery registry accepts slip 1")
+  output = play([
+    "crash annex at 0 down 7",
+    "submit cafe to annex at 7 for inspect",
+    "crash annex at 7 down forever",
+  ])
+  expect output.contains(" 7 annex restarts\n 7 cafe annex takes in the application\n")
+  expect not output.contains("waits at the door")
+}
+
 test "overlapping outages end with the last of them" {
   output = play(["crash annex at 1 down 9", "crash annex at 2 down 20", "crash annex at 3 down 1"])
   expect output.count("restarts") == 1 and output.contains(" 22 annex restarts")
