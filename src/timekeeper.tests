@@ -1,6 +1,9 @@
 // Follows a trace line by line, and expects it to keep NOTES.md's rules about outages.
 
+const for_good = Int.max_value()
+
 type Timekeeper {
+  ends: Map<Text, Int> = Map(),            // the tick on which each office that's down is due back
   at_door: Map<Text, List<Text>> = Map(),  // the applications that people wait with, by office
   coming_in: Deque<Text> = Deque(),        // those that waited for the restart that's just happened
   last_in: Text = "",
@@ -8,9 +11,36 @@ type Timekeeper {
 
 pub fn check(output: Str) {
   var seen = Timekeeper {}
-  for line in output.cut_text("\n\n").0.lines() { seen.watch_doors(line.words().list()[1..]) }
+  for line in output.cut_text("\n\n").0.lines() {
+    words = line.words().list()
+    seen.watch_outages(number(words[0]), words[1..])
+    seen.watch_doors(words[1..])
+  }
+
+  expect seen.ends.all((_, end) => end == for_good)
   expect seen.coming_in.is_empty()
   expect seen.at_door.all((office, _) => output.contains("The office {office} is down for good."))
+}
+
+fn number(word: Str) -> Int { word.to_int() else panic("expected a number") }
+
+// An office is down from its crash up to the tick of its restart, and is up for all of that tick.
+fn Timekeeper.watch_outages(edit self, now: Int, words: [Str]) {
+  match words {
+    [office, "!!", "crashes,", ..] | [_, office, "!!", "crashes", ..] => {
+      expect not @ends.has(office) or @is_down(office, now)
+      end = if words.last() == "good" { for_good } else { now + number(words[words.size - 2]) }
+      @ends[office] = max(@ends.get(office) else end, end)
+    }
+    [office, "restarts"] => expect @ends.swap_remove(office) == now
+    [_, office, "is", "down,", ..] => expect @is_down(office, now)
+    [_, "!!", _, _, _, _, _, "from", _, "to", office, "finds", ..] => expect @is_down(office, now)
+    else => {}
+  }
+}
+
+fn Timekeeper.is_down(self, office: Str, now: Int) -> Bool {
+  @ends.get(office) is some(end) and now < end
 }
 
 // Those who wait are served in the order they came, as the first thing that follows a restart.
