@@ -31,7 +31,8 @@
 - Resuming a slip that isn't waiting does nothing, and the trace says so.
 - An application whose first step is refused everywhere counts as unwound.
 - The office where a slip ends keeps it.
-- Script lines for the same tick happen in the order written, before that tick's messages arrive.
+- A tick begins with its restarts, so an office that's down for 7 ticks from tick 0 is up for all of
+  tick 7. That tick's script lines come next, in the order written, and then its messages arrive.
 - `since` includes its tick and `until` doesn't. They go by when a message is sent for a loss, a
   delay or a duplicate, and by when it arrives for a refusal or a crash.
 - If several faults could strike a message at the same point, only the first in the script does.

@@ -1,19 +1,24 @@
 // The simulated clock, and the jobs that are waiting for it.
 import ./script { Tick }
 
-data Entry<T> { tick: Tick, order: Int, job: T }
+// When in its tick a job runs.
+pub type Phase = opening | ordinary
+
+data Entry<T> { tick: Tick, phase: Phase, order: Int, job: T }
 
 pub type Agenda<T> { pub readonly now: Tick = 0, entries: Heap<Entry<T>> = Heap(), added: Int = 0 }
 
-// Jobs for the same tick run in the order in which they were added.
-fn is_sooner<T>(a: Entry<T>, b: Entry<T>) -> Bool { (a.tick, a.order) < (b.tick, b.order) }
+// Jobs for the same phase of a tick run in the order in which they were added.
+fn is_sooner<T>(a: Entry<T>, b: Entry<T>) -> Bool {
+  (a.tick, Int(a.phase), a.order) < (b.tick, Int(b.phase), b.order)
+}
 
 pub fn Agenda.new<T>() -> Agenda<T> { Agenda {} }
 
-pub fn Agenda.add(edit self, wait: Tick, take job: T) {
+pub fn Agenda.add(edit self, wait: Tick, take job: T, phase: Phase = :ordinary) {
   require wait >= 0
 
-  @entries.push(Entry { tick: @now + wait, order: @added, job }, is_sooner)
+  @entries.push(Entry { tick: @now + wait, phase, order: @added, job }, is_sooner)
   @added += 1
 }
 
@@ -24,9 +29,10 @@ pub fn Agenda.next(edit self) -> T? {
   take entry.job
 }
 
-test "jobs come in order of time, and then of arrival" {
+test "jobs come in order of time, then of phase, and then of arrival" {
   var agenda = Agenda<Int>()
   for job, wait in [5, 2, 5, 2, 2] { agenda.add(wait, job) }
-  for job in [1, 3, 4, 0, 2] { expect agenda.next() == job }
+  agenda.add(5, 5, :opening)
+  for job in [1, 3, 4, 5, 0, 2] { expect agenda.next() == job }
   expect agenda.next() is none and agenda.now == 5
 }

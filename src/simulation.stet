@@ -132,7 +132,7 @@ fn Simulation.deliver(edit self, id: MessageId) {
 
 fn Simulation.crash(edit self, application: Str, office: Str, downtime: Downtime, moment: Str) {
   @outages.begin(office, @agenda.now, downtime)
-  if downtime is :ticks(ticks) { @agenda.add(ticks, :restart(office)) }
+  if downtime is :ticks(ticks) { @agenda.add(ticks, :restart(office), :opening) }
   @note(application, office, "!! crashes{moment}, and is down {wording.length(downtime)}")
 }
 
