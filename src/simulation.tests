@@ -224,6 +224,13 @@ test "overlapping outages end with the last of them" {
     .contains("restarts")
 }
 
+test "a crash during an outage says how long the office will really be down" {
+  expect play(["crash annex at 1 down 20", "crash annex at 3 down 1"])
+    .contains(" 3 annex !! crashes, and is down for 18 ticks")
+  expect play(["crash annex at 1 down forever", "crash annex at 3 down 2"])
+    .contains(" 3 annex !! crashes, and is down for good")
+}
+
 test "a restarted office repeats one offer a tick" {
   output = play(["submit cafe to desk for reserve", "lose offer times 2", "crash desk at 1 down 9"])
   expect output.contains(" 10 bakery desk has no answer")
