@@ -30,7 +30,8 @@ fn Timekeeper.watch_outages(edit self, now: Int, words: [Str]) {
     [office, "!!", "crashes,", ..] | [_, office, "!!", "crashes", ..] => {
       expect not @ends.has(office) or @is_down(office, now)
       end = if words.last() == "good" { for_good } else { now + number(words[words.size - 2]) }
-      @ends[office] = max(@ends.get(office) else end, end)
+      if @ends.get(office) is some(earlier) { expect end >= earlier }
+      @ends[office] = end
     }
     [office, "restarts"] => expect @ends.swap_remove(office) == now
     [_, office, "is", "down,", ..] => expect @is_down(office, now)
