@@ -36,5 +36,5 @@
 - `since` includes its tick and `until` doesn't. They go by when a message is sent for a loss, a
   delay or a duplicate, and by when it arrives for a refusal or a crash.
 - If several faults could strike a message at the same point, only the first in the script does.
-- If outages overlap, the office is down until the last one ends.
+- If outages overlap, the office is down until the last one ends, and the trace gives that length.
 - The summary names each refusal, message fault or crash on a message that never struck.

@@ -133,7 +133,10 @@ fn Simulation.deliver(edit self, id: MessageId) {
 fn Simulation.crash(edit self, application: Str, office: Str, downtime: Downtime, moment: Str) {
   @outages.begin(office, @agenda.now, downtime)
   if downtime is :ticks(ticks) { @agenda.add(ticks, :restart(office), :opening) }
-  @note(application, office, "!! crashes{moment}, and is down {wording.length(downtime)}")
+
+  // An earlier outage may outlast this one.
+  left = @outages.remaining(office, @agenda.now) else panic("it has just crashed")
+  @note(application, office, "!! crashes{moment}, and is down {wording.length(left)}")
 }
 
 // The office can't tell which of its offers got out before the crash, so it repeats them all. It
