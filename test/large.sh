@@ -2,6 +2,7 @@
 # Runs the built program, $PROGRAM, on many applications, the longest waits and a long workflow.
 set -eu
 
+# town APPLICATIONS [TICKS BETWEEN THEM]
 town() {
   cat <<END
 offices desk registry annex fire permits
@@ -9,12 +10,18 @@ step reserve by registry or annex undo release
 step inspect by fire undo cancel
 step permit by permits irreversible
 END
-  seq "$1" | awk '{ print "submit shop" $1 " to desk at " 5 * $1 " for permit reserve inspect" }'
+  seq "$1" | awk -v gap="${2:-5}" \
+    '{ print "submit shop" $1 " to desk at " gap * $1 " for permit reserve inspect" }'
 }
 
 # Every slip comes to rest, with no storm of retries to overflow the 200 MB that head lets through.
 { town 20000; echo 'chaos 5 percent until 1000000'; } > crowd
 at_rest=$("$PROGRAM" crowd | head -c 200000000 | grep -cE '^shop[0-9]+: (completed|unwound|waiting)')
+[ "$at_rest" = 20000 ]
+
+# The same when they're all handed in at once. It takes a few seconds.
+{ town 20000 0; echo 'chaos 5 percent until 1000000'; } > rush
+at_rest=$(ulimit -t 30; "$PROGRAM" rush | grep -cE '^shop[0-9]+: (completed|unwound|waiting)')
 [ "$at_rest" = 20000 ]
 
 {
