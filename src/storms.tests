@@ -2,6 +2,7 @@
 import random
 import ./audit { audit }
 import ./coordinator { Application, Closings, Refusal, Step }
+import ./repeats
 import ./script
 import ./simulation
 import ./timekeeper
@@ -93,7 +94,7 @@ fn draw_mishaps(edit rng: random.Rng) -> Text {
   text
 }
 
-// Returns the output, which has to satisfy the timekeeper.
+// Returns the output, once its timing has been checked.
 fn play(lines: Str, seed: Int) -> Text {
   var output = ""
   simulation.run(
@@ -102,6 +103,7 @@ fn play(lines: Str, seed: Int) -> Text {
     text => output.add(text),
   )
   timekeeper.check(output)
+  repeats.check(output)
   output
 }
 
