@@ -24,6 +24,7 @@
 - Reversible steps keep the order in which they were submitted, and so do irreversible ones.
 - An unanswered offer is repeated after 4 ticks, and the wait doubles up to 64.
 - A restarted office repeats its unanswered offers, one a tick, and its waits begin again at 4.
+  If it crashes partway, the next restart begins with those that it didn't reach.
 - An offer to an office that's down for good would be repeated for ever, so the trace says that once.
 - What an office sends to itself takes no time, and only a crash can lose it.
 - A person who finds an office down, to submit or to resume, waits until it restarts. Those who

@@ -208,6 +208,8 @@ pub fn Network.repeat_offer(edit self, office: Str, offer: OfferId) -> List<Mess
   @mail.post_all(@offices[office].repeat_offer(offer))
 }
 
+pub fn Network.take_turn(edit self, office: Str) -> OfferId? { @offices[office].take_turn() }
+
 pub fn Network.lose(edit self, id: MessageId) { _ = @mail.remove(id) }
 
 pub fn Network.duplicate(edit self, id: MessageId) -> MessageId { @mail.post(@mail.in_flight[id]) }

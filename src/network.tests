@@ -10,7 +10,10 @@ fn Network.settle(edit self, refuser: Str = "") {
 }
 
 fn Network.repeat_offers(edit self, office: Str) {
-  for id in @offices[office].open_offers() { _ = @repeat_offer(office, id) }
+  turns = @offices[office].outbox.size
+  for _ in 0..turns {
+    if @take_turn(office) is some(id) { _ = @repeat_offer(office, id) }
+  }
 }
 
 fn Network.keepers(self, application: Str) -> List<Text> {

@@ -34,9 +34,14 @@ pub type Office {
   pub readonly copies: Map<ApplicationName, Slip> = Map(),
   // These are never forgotten, since a repeat of an offer can arrive at any later time.
   pub readonly answers: Map<OfferId, Verdict> = Map(),
+  // The offers to go through after a restart. One that's been answered is dropped on its turn.
+  pub readonly outbox: Deque<OfferId> = Deque(),
 }
   claim every application, slip in @copies {
     slip.application == application and slip.holder == @name
+  }
+  claim every _, slip in @copies {
+    if slip.status() is :traveling(_) { @outbox.has(offer_id(slip)) }
   }
 
 pub fn offer_id(slip: Slip) -> OfferId {
@@ -69,10 +74,18 @@ fn onward_offers(slip: Slip) -> List<Message> {
 
 pub fn Office.new(name: Str) -> Office { Office { name } }
 
+// Saves a new slip, and returns the offer that passes it on.
+fn Office.keep(edit self, slip: Slip) -> List<Message> {
+  proved require slip.holder == @name
+
+  @copies[slip.application] = slip
+  if slip.status() is :traveling(_) { @outbox.push_back(offer_id(slip)) }
+  onward_offers(slip)
+}
+
 pub fn Office.take_in(edit self, application: Str, steps: [Step]) -> Reaction {
   slip = Slip(application, steps, @name)
-  @copies[slip.application] = slip
-  Reaction { messages: onward_offers(slip), event: :took_in(slip) }
+  Reaction { messages: @keep(slip), event: :took_in(slip) }
 }
 
 // `verdict` is what the office thinks of the task today. It only counts if the offer is new.
@@ -95,9 +108,9 @@ pub fn Office.receive_offer(edit self, slip: Slip, verdict: Verdict) -> Reaction
 
   // Any copy that this replaces is from an earlier visit, so it has been accepted since.
   next = slip.after_acceptance()
-  @copies[next.application] = next
+  offers = @keep(next)
   receipts: List<Message> = if slip.holder == @name { [] } else { [@answer(slip, :accepted)] }
-  Reaction { messages: receipts + onward_offers(next), event: :accepted(task, next) }
+  Reaction { messages: receipts + offers, event: :accepted(task, next) }
 }
 
 fn Office.answer(self, slip: Slip, verdict: Verdict) -> Message {
@@ -112,8 +125,7 @@ pub fn Office.receive_answer(edit self, id: OfferId, verdict: Verdict) -> Reacti
   }
 
   next = slip.after_refusal()
-  @copies[next.application] = next
-  Reaction { messages: onward_offers(next), event: :heard_refusal(next) }
+  Reaction { messages: @keep(next), event: :heard_refusal(next) }
 }
 
 // The copy that went out in this offer, unless the office has moved on from it.
@@ -122,16 +134,19 @@ fn Office.unanswered(self, id: OfferId) -> read Slip? {
   if slip.serial == id.serial { slip } else { none }
 }
 
-pub fn Office.open_offers(self) -> List<OfferId> {
-  claim every _, slip in @copies {
-    if slip.status() is :traveling(_) { result.has(offer_id(slip)) }
-  }
+// Gives the offer at the front of the outbox its turn. If that's still unanswered, it's returned,
+// and goes to the back. So a restart carries on from where the last one was cut short.
+pub fn Office.take_turn(edit self) -> OfferId? {
+  spec waiting = (old @outbox).items()
+  claim @outbox.items() == if result is some(id) { waiting[1..] + [id] } else { waiting[1..] }
+  claim if result is some(id) { id == waiting[0] }
 
-  @copies.filter_map((_, slip) => if slip.status() is :traveling(_) {
-    offer_id(slip)
-  } else {
-    none
-  })
+  id = @outbox[0]
+  is_answered = @unanswered(id) is none
+  @outbox.pop_front()
+  if is_answered { return none }
+  @outbox.push_back(id)
+  id
 }
 
 // All that an office does about silence is to send the same offer to the same office.
@@ -144,6 +159,5 @@ pub fn Office.resume(edit self, application: Str) -> Reaction? {
   slip = try @copies.get(application)
   if slip.status() is not :waiting_for_person { return none }
   next = slip.after_resuming()
-  @copies[next.application] = next
-  Reaction { messages: onward_offers(next), event: :resumed(next) }
+  Reaction { messages: @keep(next), event: :resumed(next) }
 }

@@ -54,8 +54,7 @@ pub proof fn a_traveling_slip_has_an_open_offer(network: Network, application: T
 
   require slip.status() is :traveling(_)
 
-  claim network.offices.get(slip.holder) is some(holder)
-    and holder.open_offers().has(offer_id(slip))
+  claim network.offices.get(slip.holder) is some(holder) and holder.outbox.has(offer_id(slip))
 }
 
 // What happens when nothing goes wrong: the holder repeats its offer, which arrives, and so does

@@ -14,7 +14,10 @@ const travel_ticks = 1
 // An office's wait for the answer to an offer. It isn't saved, so it's void after another crash.
 data Timer { office: OfficeName, offer: OfferId, next_wait: Tick, crash_count: Int }
 
-type Job = cue(Cue) | arrival(MessageId) | timeout(Timer) | restart(OfficeName)
+// How much of its outbox a restarted office has yet to go through. Another crash voids this too.
+data Backlog { office: OfficeName, turns: Int, crash_count: Int }
+
+type Job = cue(Cue) | arrival(MessageId) | timeout(Timer) | restart(OfficeName) | backlog(Backlog)
 
 type Simulation {
   network: Network,
@@ -62,6 +65,9 @@ fn Simulation.perform(edit self, job: Job) {
       @repeat_offer(timer.office, timer.offer, timer.next_wait)
     }
     :restart(office) => @restart(office)
+    :backlog(backlog) => if backlog.crash_count == @outages.crash_count(backlog.office) {
+      @work_off(backlog)
+    }
   }
 }
 
@@ -139,15 +145,23 @@ fn Simulation.crash(edit self, application: Str, office: Str, downtime: Downtime
   @note(application, office, "!! crashes{moment}, and is down {wording.length(left)}")
 }
 
-// The office can't tell which of its offers got out before the crash, so it repeats them all. It
-// sends one a tick, since a whole backlog at once keeps crash-prone offices knocking each other
-// over.
+// The office can't tell which of its offers got out before the crash, so it repeats them all.
 fn Simulation.restart(edit self, office: Str) {
   if not @outages.end_if_due(office, @agenda.now) { return }
   @note("", office, "restarts")
-  offers = @network.offices[office].open_offers()
-  for turn, offer in offers { @set_timer(office, offer, turn, first_wait) }
+  turns = @network.offices[office].outbox.size
+  @agenda.add(0, :backlog(Backlog { office, turns, crash_count: @outages.crash_count(office) }))
   for errand in @at_door.swap_remove(office) else [] { @follow(errand) }
+}
+
+// Repeats one offer a tick, since a whole backlog at once keeps crash-prone offices knocking each
+// other over.
+fn Simulation.work_off(edit self, backlog: Backlog) {
+  for turns in reverse 0..backlog.turns {
+    offer = @network.take_turn(backlog.office) else continue
+    @repeat_offer(backlog.office, offer, first_wait)
+    return @agenda.add(1, :backlog(Backlog { ..backlog, turns }))
+  }
 }
 
 // An office only decides on a new offer, so no other message uses up a scripted refusal.
@@ -185,16 +199,16 @@ fn Simulation.send(edit self, id: MessageId, wait: Tick, is_repeat: Bool) {
   message = @network.message(id)
   if message.body is :offer(slip) {
     @note(slip.application, message.from, wording.offering(slip, is_repeat))
-    @set_timer(message.from, message.offer(), wait, next_wait(wait))
+    @set_timer(message.from, message.offer(), wait)
   }
 
   // What an office sends to itself never leaves the building.
   if message.to == message.from { @agenda.add(0, :arrival(id)) } else { @transmit(id, message) }
 }
 
-fn Simulation.set_timer(edit self, office: Str, offer: OfferId, wait: Tick, then_wait: Tick) {
+fn Simulation.set_timer(edit self, office: Str, offer: OfferId, wait: Tick) {
   crash_count = @outages.crash_count(office)
-  @agenda.add(wait, :timeout(Timer { office, offer, next_wait: then_wait, crash_count }))
+  @agenda.add(wait, :timeout(Timer { office, offer, next_wait: next_wait(wait), crash_count }))
 }
 
 fn Simulation.transmit(edit self, id: MessageId, message: Message) {

@@ -237,6 +237,18 @@ test "a restarted office repeats one offer a tick" {
   expect output.contains(" 11 cafe desk has no answer")
 }
 
+test "a restart carries on with the offers that the last one didn't reach" {
+  output = play([
+    "submit cafe to desk for reserve",
+    "lose offer times 3",
+    "crash desk at 1 down 9",
+    "crash desk at 11 down 9",
+  ])
+  expect output.contains(" 10 bakery desk has no answer")
+  expect output.contains(" 20 cafe desk has no answer")
+  expect output.contains(" 21 bakery desk has no answer")
+}
+
 test "what an office sends to itself takes no time, and only a crash can lose it" {
   cafe = "submit cafe to registry for reserve"
   fault = each("lose offer", "delay offer by 9", "duplicate offer after 9")
