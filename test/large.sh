@@ -24,6 +24,10 @@ at_rest=$("$PROGRAM" crowd | head -c 200000000 | grep -cE '^shop[0-9]+: (complet
 at_rest=$(ulimit -t 30; "$PROGRAM" rush | grep -cE '^shop[0-9]+: (completed|unwound|waiting)')
 [ "$at_rest" = 20000 ]
 
+# Every application has a line of its own that refuses it.
+{ town 50000; seq -f 'refuse permit for shop%g' 50000; } > singled_out
+[ "$(ulimit -t 30; "$PROGRAM" singled_out | grep -cE '^shop[0-9]+: unwound')" = 50000 ]
+
 {
   town 1
   echo 'crash registry at 1000000 down 1000000'
