@@ -40,3 +40,12 @@ play completed "$rush" 'crash registry at T down 2'
 play completed 'crash desk at T down 6' "$trickle"
 play 'completed|unwound' "$rush" 'chaos 5 percent until 1000000'
 play 'completed|unwound' "$trickle" 'chaos 5 percent until 1000000'
+
+# Fault lines that are for another message, or are used up, or whose time is past or yet to come.
+play unwound "$trickle" 'refuse reserve for shopN'
+play completed "$trickle" 'lose offer slip N'
+play completed "$trickle" 'offices branchN' 'crash branchN before offer down 2'
+play completed "$trickle" 'step stepN by desk irreversible' 'refuse stepN'
+play completed "$rush" 'duplicate message after N'
+play completed "$trickle" 'delay offer by 1 until T'
+play completed "$trickle" 'lose offer since T'
