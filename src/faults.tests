@@ -1,4 +1,6 @@
-import ./office { OfferId }
+import ./office { Body, OfferId }
+import ./samples { inspect, reserve }
+import ./slip { Slip }
 
 fn acceptance() -> Message {
   Message {
@@ -32,4 +34,75 @@ test "chaos has every kind of fault, each at its own stage" {
   expect chaos_at(:on_arrival, 100).all(effect => effect is :crash_before(:ticks(_)))
   expect chaos_at(:at_decision, 100).all(effect => effect is :refuse)
   expect chaos_at(:after_save, 100).all(effect => effect is :crash_after(:ticks(_)))
+}
+
+// Each trait has only two or three values, so faults often fit a message, and compete for it.
+const offices: List<Text> = ["desk", "registry"]
+const applications: List<Text> = ["bakery", "cafe"]
+
+fn sometimes<T>(edit rng: random.Rng, take value: T) -> T? {
+  if rng.chance(0.3) { value } else { none }
+}
+
+fn draw_fault(edit rng: random.Rng, line_number: Int) -> Fault {
+  filter = Filter {
+    kind: sometimes(edit rng, Kind.all[rng.below(3)]),
+    action: sometimes(edit rng, [reserve(), inspect()][rng.below(2)].name),
+    from: sometimes(edit rng, offices[rng.below(2)]),
+    to: sometimes(edit rng, offices[rng.below(2)]),
+    application: sometimes(edit rng, applications[rng.below(2)]),
+    serial: sometimes(edit rng, 1 + rng.below(2)),
+    since: sometimes(edit rng, rng.below(20)),
+    until: sometimes(edit rng, rng.below(20)),
+    times: if rng.chance(0.8) { 1 + rng.below(3) } else { none },
+  }
+
+  // The effect tells which line has struck.
+  effects = [Effect.delay(line_number), :crash_after(:ticks(line_number))]
+  Fault { line_number, effect: effects[rng.below(2)], filter }
+}
+
+fn draw_message(edit rng: random.Rng) -> Message {
+  first = Slip(applications[rng.below(2)], [reserve(), inspect()], "desk")
+  slip = if rng.chance(0.5) { first } else { first.after_acceptance() }
+  id = OfferId { application: slip.application, serial: slip.serial }
+  bodies = [Body.offer(slip), :offer(slip), :answer(id, :accepted), :answer(id, :refused)]
+  Message { from: offices[rng.below(2)], to: offices[rng.below(2)], body: bodies[rng.below(4)] }
+}
+
+// The plain rule, which shares nothing with the search that `strike` makes.
+fn fits(fault: Fault, stage: Stage, message: Message, now: Tick) -> Bool {
+  filter = fault.filter
+  action: Text? = if message.body is :offer(slip) {
+    slip.steps[slip.done_by.size].name
+  } else {
+    none
+  }
+
+  (fault.effect is :delay(_)) == (stage is :in_transit)
+    and (filter.kind is none or filter.kind == message.kind())
+    and (filter.action is none or filter.action == action)
+    and (filter.from is none or filter.from == message.from)
+    and (filter.to is none or filter.to == message.to)
+    and (filter.application is none or filter.application == message.offer().application)
+    and (filter.serial is none or filter.serial == message.offer().serial)
+    and (filter.since else 0) <= now < (filter.until else Int.max_value())
+    and fault.strikes < (filter.times else Int.max_value())
+}
+
+test "the fault that strikes is the first in the script that fits" (seed: u32) {
+  var rng = random.new(seed), lines = List<Fault>()
+  for line_number in 0..rng.below(40) { lines.push(draw_fault(edit rng, line_number)) }
+  var faults = Faults(lines, none, 0), now = 0
+  for _ in 0..60 {
+    message = draw_message(edit rng)
+    stage = [Stage.in_transit, :after_save][rng.below(2)]
+    first = lines.find_where(fault => fits(fault, stage, message, now))
+    expect faults.strike(stage, message, now) == first.map(line => lines[line].effect)
+    if first is some(line) { lines[line].strikes += 1 }
+    if rng.chance(0.3) { now += 1 + rng.below(2) }
+  }
+
+  expect faults.unused_lines()
+    == lines.filter(fault => fault.strikes == 0).map(fault => fault.line_number)
 }
