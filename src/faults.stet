@@ -43,26 +43,56 @@ pub data Fault { line_number: Int, effect: Effect, filter: Filter, strikes: Int 
 // Random faults of every kind, for a while.
 pub data Chaos { percent: Int, until: Tick }
 
-pub type Faults { scripted: List<Fault>, chaos: Chaos?, rng: random.Rng }
+// A position in the script's faults.
+type Place = Int
+
+// Faults are filed under the messages that they're for, so a message never meets the others.
+pub type Faults {
+  scripted: List<Fault>,
+  upcoming: Deque<Place>,                   // those whose `since` is yet to come, soonest first
+  begun: Map<Target, Heap<Place>> = Map(),  // the others, until they're found to be over
+  shapes: Set<Shape> = Set(),               // those of the targets in `begun`
+  chaos: Chaos?,
+  rng: random.Rng,
+}
 
 pub fn Faults.new(take scripted: List<Fault>, chaos: Chaos?, seed: Int) -> Faults {
-  Faults { scripted, chaos, rng: random.new(seed) }
+  var places = List.filled_by(scripted.size, place => place)
+  places.sort_by(place => scripted[place].since())
+  Faults { scripted, upcoming: Deque.of(places), chaos, rng: random.new(seed) }
 }
 
 // Returns the effect of the first fault that applies, and counts the strike against its `times`.
-// If there's none, chaos has its turn.
+// If there's none, chaos has its turn. `now` never goes back from one call to the next.
 pub fn Faults.strike(edit self, stage: Stage, message: Message, now: Tick) -> Effect? {
-  for edit fault in @scripted {
-    if stage_of(fault.effect) == stage and fault.is_active(now) and fault.filter.allows(message) {
-      fault.strikes += 1
-      return fault.effect
-    }
+  @begin_those_due(now)
+  targets = @shapes.filter_map(shape => shape.target_for(stage, message))
+  if targets.filter_map(target => @first_active(target, now)).min() is some(place) {
+    @scripted[place].strikes += 1
+    return @scripted[place].effect
   }
 
   chaos = try @chaos
   if now >= chaos.until or @rng.below(100) >= chaos.percent { return none }
   @random_effect(stage)
 }
+
+fn Faults.begin_those_due(edit self, now: Tick) {
+  while @upcoming.first() is some(place) and @scripted[place].since() <= now {
+    target = @scripted[place].target()
+    @shapes.add(target.shape())
+    @begun.get_or_insert(target, Heap()).push(place, is_earlier)
+    @upcoming.pop_front()
+  }
+}
+
+fn Faults.first_active(edit self, target: Target, now: Tick) -> Place? {
+  edit places = try @begun.get(target)
+  while places.peek() is some(place) and @scripted[place].is_over(now) { places.pop(is_earlier) }
+  places.peek()
+}
+
+fn is_earlier(a: Place, b: Place) -> Bool { a < b }
 
 fn Faults.random_effect(edit self, stage: Stage) -> Effect {
   ticks = 1 + @rng.below(longest_random_ticks)
@@ -78,18 +108,58 @@ pub fn Faults.unused_lines(self) -> List<Int> {
   @scripted.filter(fault => fault.strikes == 0).map(fault => fault.line_number)
 }
 
-fn Fault.is_active(self, now: Tick) -> Bool {
-  if @filter.since is some(since) and now < since { return false }
-  if @filter.until is some(until) and now >= until { return false }
-  @filter.times != @strikes
+fn Fault.since(self) -> Tick { @filter.since else 0 }
+
+fn Fault.is_over(self, now: Tick) -> Bool {
+  (@filter.until is some(until) and now >= until) or @filter.times == @strikes
 }
 
-fn Filter.allows(self, message: Message) -> Bool {
-  if @kind is some(kind) and kind != message.kind() { return false }
-  if @from is some(from) and from != message.from { return false }
-  if @to is some(to) and to != message.to { return false }
-  if @application is some(name) and name != message.offer().application { return false }
-  if @serial is some(serial) and serial != message.offer().serial { return false }
-  action = @action else return true
-  message.body is :offer(slip) and slip.status() is :traveling(task) and slip.action(task) == action
+// A stage, and a filter that says nothing about time.
+data Target { stage: Stage, filter: Filter }
+
+fn Fault.target(self) -> Target {
+  filter = Filter { ..@filter, since: none, until: none, times: none }
+  Target { stage: stage_of(@effect), filter }
+}
+
+// Which of a message's traits a target asks about. A script seldom has more than a few shapes.
+data Shape {
+  stage: Stage,
+  kind: Bool,
+  action: Bool,
+  from: Bool,
+  to: Bool,
+  application: Bool,
+  serial: Bool,
+}
+
+fn Target.shape(self) -> Shape {
+  Shape {
+    stage: @stage,
+    kind: @filter.kind is not none,
+    action: @filter.action is not none,
+    from: @filter.from is not none,
+    to: @filter.to is not none,
+    application: @filter.application is not none,
+    serial: @filter.serial is not none,
+  }
+}
+
+// The one target of this shape that the message fits, if there is one.
+fn Shape.target_for(self, stage: Stage, message: Message) -> Target? {
+  if stage != @stage { return none }
+  var filter = Filter {}
+  if @kind { filter.kind = message.kind() }
+  if @action { filter.action = try action_offered(message) }
+  if @from { filter.from = message.from }
+  if @to { filter.to = message.to }
+  if @application { filter.application = message.offer().application }
+  if @serial { filter.serial = message.offer().serial }
+  Target { stage, filter }
+}
+
+fn action_offered(message: Message) -> Text? {
+  :offer(slip) = message.body else return none
+  :traveling(task) = slip.status() else panic("only a traveling slip is offered")
+  slip.action(task)
 }
