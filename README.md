@@ -105,7 +105,10 @@ and lasting.
 - A traveling slip's holder always has an offer to repeat. If that arrives, and so does any refusal,
   the slip moves on. Each move brings it nearer to rest, and only a person can set it back, so a
   bounded number of such exchanges leaves it completed, unwound or waiting.
-- A waiting slip can always be resumed at its holder. A completed or unwound one never changes.
+- A waiting slip can always be resumed at its holder, which then asks again for the refused undo, or
+  for the refused step from its first office. A completed or unwound slip never changes.
+- An office offers each traveling slip that it saves, answers every offer from another office, and
+  drops its copy when it hears of an acceptance. The offer stays in its outbox until it's answered.
 
 ## Where the proofs stop
 
@@ -116,15 +119,14 @@ through, but not that anything repeats them.
 
 ## What's only tested
 
-- That an office sends each offer, and that timers and restarts repeat it, so that slips do come to
-  rest once the faults stop.
+- That the simulation carries what offices send, and that timers and restarts repeat each offer on
+  time, so that slips do come to rest once the faults stop.
 - That the summary is exactly what a central coordinator would report, despite crashes and a bad
   network. The generated scripts have refused steps and undos, resumes, and offices that go down for
   good while nothing is moving.
 - That traces of chaos keep the rules above, even if an office goes down for good in mid-exchange.
   A slip is stuck only if its holder or the office that it needs is down for good, and is never
   taken in only if its first office is.
-- That a resumed slip asks again for what was refused, from the first office.
 - Reading scripts, the timing of faults and restarts, and the words of the trace and the summary.
 - That the program never panics.
 
@@ -137,7 +139,7 @@ the same name. Reading a script refuses both, which is only tested.
 
 | In src/ | Job |
 |-|-|
-| slip, office | The rules that each office follows |
+| slip, office, duties | The rules that each office follows, and what's proved of one office |
 | network, invariants, guarantees, progress | All the offices and their messages, and what's proved of them |
 | simulation, agenda, faults, outages | Time, and what goes wrong in it |
 | main, script, line, wording | The command, its input and its output |

@@ -1,5 +1,7 @@
 // The rules that every office follows. An office knows only its own records and the messages that
 // reach it. Each method is one save: a crash comes before it or after it, and never in the middle.
+part duties
+
 import ./slip { ApplicationName, OfficeName, Slip, Step, Task }
 
 // How many ticks an office waits for an answer. The wait doubles with each repeat of the offer.
