@@ -9,6 +9,11 @@
   not even a person can reroute it. The silent office may have done the step.
 - **Can a crash separate a step from its record?** Here it can't: an office does the step, records
   its answer and takes the slip in one save, and a crash loses nothing that was saved.
+- **Is a slip still "waiting for a person" if its holder is down for good?** Here the summary says
+  so, and names the office as down, though nobody can resume it. It could be called stuck instead.
+- **Should a trace have a limit?** Here it has none, and shows every repeat of an offer. So
+  `crash X before offer down 1000000 times 1000000` would print terabytes. Repeats to an office
+  that's down could be summed up in one line instead.
 
 ## Rules that must always hold
 1. My application is never lost: an office keeps its copy until the next has accepted it.

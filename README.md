@@ -42,7 +42,8 @@ bakery: completed
 ```
 
 It exits with 0 once the script has been played, however the applications ended, with 2 for a wrong
-option or script, and with 3 if output was lost.
+option or script, and with 3 if output was lost. A closed pipe, as after `| head`, ends it quietly
+with 141.
 
 ## What an office does
 
@@ -127,7 +128,11 @@ through, but not that anything repeats them.
 - That traces of chaos keep the rules above, even if an office goes down for good in mid-exchange.
   A slip is stuck only if its holder or the office that it needs is down for good, and is never
   taken in only if its first office is.
-- Reading scripts, the timing of faults and restarts, and the words of the trace and the summary.
+- Reading scripts. The proofs know a step by its position, so it's the reader that refuses a step
+  that's submitted twice.
+- Which fault strikes, when outages end, that people at a door are served in turn, and the words of
+  the trace and the summary.
+- That 100,000 applications, with as many crashes or fault lines, take seconds.
 - That the program never panics.
 
 ## What's checked at run time
@@ -143,4 +148,4 @@ the same name. Reading a script refuses both, which is only tested.
 | network, invariants, guarantees, progress | All the offices and their messages, and what's proved of them |
 | simulation, agenda, faults, outages | Time, and what goes wrong in it |
 | main, script, line, wording | The command, its input and its output |
-| storms, coordinator, audit (.tests) | Generated scripts, and the two judges of what they print |
+| storms, coordinator, audit, timekeeper, repeats (.tests) | Generated scripts, and the four judges of what they print |

@@ -22,4 +22,9 @@ if [ -w /dev/full ]; then
   grep -q 'the output is incomplete' err
 fi
 
+seq -f 'submit shop%g to desk for reserve' 5000 | cat script - > crowd
+{ "$PROGRAM" crowd 2> err || echo $? > code; } | head -1 > out
+[ "$(cat code)" = 141 ]
+[ ! -s err ]
+
 "$PROGRAM" --help | grep -q usage
