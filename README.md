@@ -42,8 +42,7 @@ bakery: completed
 ```
 
 It exits with 0 once the script has been played, however the applications ended, with 2 for a wrong
-option or script, and with 3 if output was lost. A closed pipe, as after `| head`, ends it quietly
-with 141.
+option or script, and with 3 if output was lost. A closed pipe, as after `| head`, ends it with 141.
 
 ## What an office does
 

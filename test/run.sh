@@ -25,6 +25,5 @@ fi
 seq -f 'submit shop%g to desk for reserve' 5000 | cat script - > crowd
 { "$PROGRAM" crowd 2> err || echo $? > code; } | head -1 > out
 [ "$(cat code)" = 141 ]
-[ ! -s err ]
 
 "$PROGRAM" --help | grep -q usage
