@@ -1,19 +1,7 @@
 # Notes
 
 ## Open questions about the spec
-- **Can an office refuse to undo a step?** Here it can. The slip then waits for a person, since
-  skipping the step would break the reverse order, and no other office can undo it.
-- **What may the person do?** Only resume the slip. A refused step is then offered to its offices
-  again, from the first, and a refused undo is asked for again. Nobody can cancel an application.
-- **What if an office never answers?** Silence isn't a refusal, so the slip stays where it is, and
-  not even a person can reroute it. The silent office may have done the step.
-- **Can a crash separate a step from its record?** Here it can't: an office does the step, records
-  its answer and takes the slip in one save, and a crash loses nothing that was saved.
-- **Is a slip still "waiting for a person" if its holder is down for good?** Here the summary says
-  so, and names the office as down, though nobody can resume it. It could be called stuck instead.
-- **Should a trace have a limit?** Here it has none, and shows every repeat of an offer. So
-  `crash X before offer down 1000000 times 1000000` would print terabytes. Repeats to an office
-  that's down could be summed up in one line instead.
+None. The owner has settled the six earlier ones, and the answers are among the rules below.
 
 ## Rules that must always hold
 1. My application is never lost: an office keeps its copy until the next has accepted it.
@@ -22,19 +10,44 @@
 4. My completed steps are undone once each, in reverse order, by the offices that did them.
 5. Nothing irreversible is done until all my reversible steps are done.
 6. After an irreversible step nothing is undone: my application moves forward or waits for a person.
-7. Once offices are up and messages get through, my application is completed, is fully unwound, or
-   waits for a person.
+7. Once offices are up and messages get through, my application is completed, is fully unwound or
+   withdrawn, or waits for a person.
+8. Once an office knows that I've withdrawn, it does no further step of my application, unless an
+   irreversible one has already been done.
+9. My application ends as withdrawn only if I withdrew it, and then none of its steps stands, at any
+   office.
+10. Once offices are up and messages get through, every office that my steps list learns of my
+    withdrawal.
 
 ## Other rules
+- An office can refuse an undo. The slip then waits for a person, and the undo is never skipped.
+- A person can resume a waiting slip, and an applicant can withdraw. A resumed slip asks again for
+  the refused undo, or for the refused step from its first office.
+- Silence isn't a refusal, so neither a resume nor a withdrawal moves a slip whose offer has no
+  answer. The silent office may have done the step.
+- An office does a step, records its answer and takes the slip in one save, and a crash loses nothing
+  that was saved.
+- A trace has no limit on its length.
 - Reversible steps keep the order in which they were submitted, and so do irreversible ones.
-- An unanswered offer is repeated after 4 ticks, and the wait doubles up to 64.
-- A restarted office repeats its unanswered offers, one a tick, and its waits begin again at 4.
-  If it crashes partway, the next restart begins with those that it didn't reach.
-- An offer to an office that's down for good would be repeated for ever, so the trace says that once.
+- An unanswered offer or notice is repeated after 4 ticks, and the wait doubles up to 64.
+- A restarted office repeats its unanswered offers and notices from one queue, one a tick, and its
+  waits begin again at 4. If it crashes partway, the next restart begins with those that it didn't
+  reach.
+- An offer or a notice to an office that's down for good would be repeated for ever, so the trace
+  says that once.
 - What an office sends to itself takes no time, and only a crash can lose it.
-- A person who finds an office down, to submit or to resume, waits until it restarts. Those who
-  waited are then served first, in the order they came.
+- A person who finds an office down, to submit, resume or withdraw, waits until it restarts. Those
+  who waited are then served first, in the order they came.
 - Resuming a slip that isn't waiting does nothing, and the trace says so.
+- Withdrawing an application that its office hasn't taken in, or withdrawing it again, does nothing,
+  and the trace says so. If the office is down, the applicant only finds that out once it restarts.
+- Notices go out in the order in which the offices were declared, even if the slip has already ended.
+- Only its receipt stops a notice from being repeated, even if its office has shown that it knows.
+- A refusal because of a withdrawal uses up no scripted refusal, and chaos has no part in it.
+- A slip that was turned back by a holder that didn't know of the withdrawal still ends as unwound.
+- A withdrawal came too late if it was taken in, and the slip was completed or had an irreversible
+  step done, whether before or after. The summary says so before its other remarks, in the order of
+  the submit lines.
 - An application whose first step is refused everywhere counts as unwound.
 - The office where a slip ends keeps it.
 - A tick begins with its restarts, so an office that's down for 7 ticks from tick 0 is up for all of
