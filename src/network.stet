@@ -196,6 +196,12 @@ pub fn Network.resume(edit self, application: Str, office: Str) -> Outcome? {
   Outcome { event: reaction.event, sent: @mail.post_all(reaction.messages) }
 }
 
+// Returns none if that office has nothing to withdraw.
+pub fn Network.withdraw(edit self, application: Str, office: Str) -> Outcome? {
+  reaction = try @offices[office].withdraw(application)
+  Outcome { event: reaction.event, sent: @mail.post_all(reaction.messages) }
+}
+
 pub fn Network.repeat_offer(edit self, office: Str, offer: OfferId) -> List<MessageId> {
   // The holder of a traveling slip can always offer it again.
   claim if @journeys.get(offer.application) is some(journey)
@@ -223,7 +229,7 @@ fn observe(edit journeys: Map<ApplicationName, Journey>, event: Event) {
       journey.work.push(task)
     }
     :heard_refusal(slip) | :resumed(slip) => journeys[slip.application].slip = slip
-    :refused(_) | :answered_again(_) | :dropped_copy | :ignored_answer => {}
+    :refused(_) | :answered_again(_) | :dropped_copy | :ignored_answer | :took_withdrawal => {}
   }
 }
 

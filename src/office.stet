@@ -27,6 +27,7 @@ pub type Event =
   | heard_refusal(Slip)
   | ignored_answer
   | resumed(Slip)
+  | took_withdrawal
 
 pub data Reaction { event: Event, messages: List<Message> = [] }
 
@@ -38,6 +39,10 @@ pub type Office {
   pub readonly answers: Map<OfferId, Verdict> = Map(),
   // The offers to go through after a restart. One that's been answered is dropped on its turn.
   pub readonly outbox: Deque<OfferId> = Deque(),
+  // The steps of each application that was handed in here, which outlast the office's copy.
+  pub readonly taken_in: Map<ApplicationName, List<Step>> = Map(),
+  // The applications that the office knows to be withdrawn. It never forgets one.
+  pub readonly withdrawals: Set<ApplicationName> = Set(),
 }
   claim every application, slip in @copies {
     slip.application == application and slip.holder == @name
@@ -87,6 +92,7 @@ fn Office.keep(edit self, slip: Slip) -> List<Message> {
 
 pub fn Office.take_in(edit self, application: Str, steps: [Step]) -> Reaction {
   slip = Slip(application, steps, @name)
+  @taken_in[application] = slip.steps
   Reaction { messages: @keep(slip), event: :took_in(slip) }
 }
 
@@ -162,4 +168,11 @@ pub fn Office.resume(edit self, application: Str) -> Reaction? {
   if slip.status() is not :waiting_for_person { return none }
   next = slip.after_resuming()
   Reaction { messages: @keep(next), event: :resumed(next) }
+}
+
+// Returns none if the application wasn't taken in here, or has already been withdrawn.
+pub fn Office.withdraw(edit self, application: Str) -> Reaction? {
+  if not @taken_in.has(application) or @withdrawals.has(application) { return none }
+  @withdrawals.add(application)
+  Reaction { event: :took_withdrawal }
 }

@@ -62,3 +62,12 @@ test "a person can resume only a slip that's waiting" {
   expect permits.receive_answer(bakery(3), :refused).messages.is_empty()
   expect permits.resume("bakery") is some(reaction) and recipients(reaction.messages) == ["gazette"]
 }
+
+test "only the office that took an application in takes its withdrawal, and only once" {
+  var registry = Office("registry"), desk = offering("desk")
+  _ = registry.receive_offer(first_slip(), :accepted)
+  _ = desk.receive_answer(bakery(1), :accepted)
+  expect registry.withdraw("bakery") is none
+  expect desk.withdraw("bakery") is not none
+  expect desk.withdraw("bakery") is none
+}

@@ -14,6 +14,7 @@ pub type Tick = Int
 pub type Cue =
   | submit(ApplicationName, OfficeName, List<Step>)
   | resume(ApplicationName)
+  | withdraw(ApplicationName, OfficeName)
   | crash(OfficeName, Downtime)
 
 pub data Script {
@@ -21,6 +22,7 @@ pub data Script {
   steps: Map<Text, Step> = Map(),
   actions: Set<Text> = Set(),  // the names of the steps, and of what undoes them
   applications: Set<ApplicationName> = Set(),
+  submitted_to: Map<ApplicationName, OfficeName> = Map(),
   cues: List<(Tick, Cue)> = [],
   faults: List<Fault> = [],
   chaos: Chaos? = none,
@@ -36,6 +38,7 @@ pub fn parse(text: Str) -> Script {
       "step" => script.read_step(edit line)
       "submit" => script.read_submit(edit line)
       "resume" => script.read_resume(edit line)
+      "withdraw" => script.read_withdraw(edit line)
       "refuse" => script.read_refuse(edit line)
       "lose" => script.read_lose(edit line)
       "delay" => script.read_delay(edit line)
@@ -119,6 +122,7 @@ fn Script.read_submit(edit self, edit line: Line) {
     steps[name] = @steps.get(name) else fail line.error("no step \"{name}\" has been declared")
   }
 
+  @submitted_to[application] = office
   @cues.push((tick, :submit(application, office, steps.values())))
 }
 
@@ -127,6 +131,13 @@ fn Script.read_resume(edit self, edit line: Line) {
   application = @read_application(edit line)
   line.keyword("at")
   @cues.push((read_tick(edit line), :resume(application)))
+}
+
+// withdraw APPLICATION at TICK
+fn Script.read_withdraw(edit self, edit line: Line) {
+  application = @read_application(edit line)
+  line.keyword("at")
+  @cues.push((read_tick(edit line), :withdraw(application, @submitted_to[application])))
 }
 
 // refuse ACTION [by OFFICE] [FILTER]...

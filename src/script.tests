@@ -18,6 +18,11 @@ test "a script declares offices and steps, and submits applications" {
   expect parse(header).cues == [(3, :submit("bakery", "desk", [permit, reserve]))]
 }
 
+test "a withdrawal goes to the office that the application was submitted to" {
+  script = parse("{header}\nsubmit cafe to annex for permit\nwithdraw bakery at 7")
+  expect script.cues.last() == (7, :withdraw("bakery", "desk"))
+}
+
 test "a script from Windows reads the same" {
   expect parse("\u{feff}" + header.replace("\n", "\r\n")) == parse(header)
 }
@@ -30,6 +35,8 @@ test problem {
   "lose it"                               => `6: expected "offer", "acceptance", "refusal" or "message", but found "it"`
   "delay offer 5"                         => `6: expected "by", but found "5"`
   "resume cafe at 3"                      => `6: no application "cafe" has been declared`
+  "withdraw cafe at 3"                    => `6: no application "cafe" has been declared`
+  "withdraw bakery 3"                     => `6: expected "at", but found "3"`
   "refuse pay"                            => `6: no step or undo "pay" has been declared`
   "refuse release times 0"                => `6: expected a number from 1 to 1000000, but found "0"`
   "refuse permit until 5 until 6"         => `6: expected the end of the line, but found "until"`

@@ -75,6 +75,7 @@ fn Simulation.follow(edit self, cue: Cue) {
   match cue {
     :submit(application, office, steps) => @submit(application, office, steps)
     :resume(application) => @resume(application)
+    :withdraw(application, office) => @withdraw(application, office)
     :crash(office, downtime) => @crash("", office, downtime, "")
   }
 }
@@ -95,6 +96,15 @@ fn Simulation.resume(edit self, application: Str) {
   outcome = @network.resume(application, office) else panic("the holder has the newest slip")
   @note(application, office, "is told by a person to try again")
   @note_save(outcome.event)
+  @send_all(outcome.sent)
+}
+
+fn Simulation.withdraw(edit self, application: Str, office: Str) {
+  if not @get_in(application, office, :withdraw(application, office)) { return }
+  outcome = @network.withdraw(application, office)
+    else return @note(application, "", "(a person finds nothing to withdraw)")
+
+  @note(application, office, "takes in the withdrawal")
   @send_all(outcome.sent)
 }
 

@@ -320,3 +320,20 @@ test "each save shows what's left to do, or to undo" {
     "8 [unwound]",
   ]
 }
+
+test "a withdrawal does nothing before the application is taken in, or a second time" {
+  withdrawals = [8, 9, 10].map(tick => "withdraw cafe at {tick}").join("\n")
+  output = play(["submit cafe to annex at 9 for reserve", withdrawals])
+  expect output.contains(" 8 cafe (a person finds nothing to withdraw)\n")
+  expect output.contains(" 9 cafe annex takes in the withdrawal\n")
+  expect output.contains(" 10 cafe (a person finds nothing to withdraw)\n")
+}
+
+test "an applicant waits at the door to withdraw, in turn with the others" {
+  closed = "crash annex at 0 down 7\nsubmit cafe to annex at 2 for reserve"
+  behind = play([closed, "withdraw cafe at 3"])
+  expect behind.contains(" 3 cafe annex is down, so a person waits at the door\n")
+  expect behind.contains(" 7 cafe annex takes in the withdrawal\n")
+  ahead = play([closed, "withdraw cafe at 1"])
+  expect ahead.contains(" 7 annex restarts\n 7 cafe (a person finds nothing to withdraw)\n")
+}
