@@ -153,8 +153,8 @@ fn Shape.target_for(self, stage: Stage, message: Message) -> Target? {
   if @action { filter.action = try action_offered(message) }
   if @from { filter.from = message.from }
   if @to { filter.to = message.to }
-  if @application { filter.application = message.offer().application }
-  if @serial { filter.serial = message.offer().serial }
+  if @application { filter.application = message.application() }
+  if @serial { filter.serial = try message.serial() }
   Target { stage, filter }
 }
 

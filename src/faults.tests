@@ -46,7 +46,7 @@ fn sometimes<T>(edit rng: random.Rng, take value: T) -> T? {
 
 fn draw_fault(edit rng: random.Rng, line_number: Int) -> Fault {
   filter = Filter {
-    kind: sometimes(edit rng, Kind.all[rng.below(3)]),
+    kind: sometimes(edit rng, Kind.all[rng.below(5)]),
     action: sometimes(edit rng, [reserve(), inspect()][rng.below(2)].name),
     from: sometimes(edit rng, offices[rng.below(2)]),
     to: sometimes(edit rng, offices[rng.below(2)]),
@@ -66,8 +66,15 @@ fn draw_message(edit rng: random.Rng) -> Message {
   first = Slip(applications[rng.below(2)], [reserve(), inspect()], "desk")
   slip = if rng.chance(0.5) { first } else { first.after_acceptance() }
   id = OfferId { application: slip.application, serial: slip.serial }
-  bodies = [Body.offer(slip), :offer(slip), :answer(id, :accepted), :answer(id, :refused)]
-  Message { from: offices[rng.below(2)], to: offices[rng.below(2)], body: bodies[rng.below(4)] }
+  bodies = [
+    Body.offer(slip),
+    :offer(slip),
+    :answer(id, :accepted),
+    :answer(id, :refused),
+    :notice(id.application),
+    :receipt(id.application),
+  ]
+  Message { from: offices[rng.below(2)], to: offices[rng.below(2)], body: bodies[rng.below(6)] }
 }
 
 // The plain rule, which shares nothing with the search that `strike` makes.
@@ -84,8 +91,8 @@ fn fits(fault: Fault, stage: Stage, message: Message, now: Tick) -> Bool {
     and (filter.action is none or filter.action == action)
     and (filter.from is none or filter.from == message.from)
     and (filter.to is none or filter.to == message.to)
-    and (filter.application is none or filter.application == message.offer().application)
-    and (filter.serial is none or filter.serial == message.offer().serial)
+    and (filter.application is none or filter.application == message.application())
+    and (filter.serial is none or filter.serial == message.serial())
     and (filter.since else 0) <= now < (filter.until else Int.max_value())
     and fault.strikes < (filter.times else Int.max_value())
 }

@@ -111,6 +111,7 @@ spec fn is_genuine(message: Message, offices: Offices, journeys: Journeys) -> Bo
       and (is_newest(slip, journeys)
         or saved_answer(offices, message.to, offer_id(slip)) is not none)
     :answer(id, verdict) => saved_answer(offices, message.from, id) == verdict
+    :notice(_) | :receipt(_) => true
   }
 }
 

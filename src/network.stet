@@ -3,7 +3,7 @@
 // is just the loss of some messages, since an office saves before it sends.
 part invariants, guarantees, progress
 
-import ./office { Event, Message, OfferId, Office, Verdict, offer_id }
+import ./office { Event, Message, OfferId, Office, Request, Verdict, offer_id }
 import ./slip { ApplicationName, Direction, OfficeName, Slip, Step, Task, keeps_submitted_order }
 
 pub type MessageId = Int
@@ -21,6 +21,7 @@ type Mail { in_flight: Map<MessageId, Message> = Map(), next_id: MessageId = 0 }
 pub type Network {
   pub readonly offices: Map<OfficeName, Office>,
   pub readonly journeys: Map<ApplicationName, Journey> = Map(),
+  directory: Set<OfficeName>,  // the offices' names, in the order in which they were declared
   mail: Mail = Mail {},
 }
   // No application is lost.
@@ -62,7 +63,7 @@ pub type Network {
 pub fn Network.new(office_names: [OfficeName]) -> Network {
   var offices = Map<OfficeName, Office>()
   for name in office_names { offices[name] = Office(name) }
-  Network { offices }
+  Network { offices, directory: Set.of(office_names) }
 }
 
 pub fn Network.message(self, id: MessageId) -> Message { @mail.in_flight[id] }
@@ -116,13 +117,10 @@ pub fn Network.deliver(edit self, id: MessageId, verdict: Verdict) -> Outcome {
     is_newest(slip, @journeys)
   }
 
-  reaction = match message.body {
-    :offer(slip) => @offices[message.to].receive_offer(slip, verdict)
-    :answer(offer, answer) => @offices[message.to].receive_answer(offer, answer)
-  }
+  reaction = @offices[message.to].receive(message, verdict)
 
   // Whatever the office saved follows from the newest slip of the message's application.
-  spec application = message.offer().application
+  spec application = message.application()
   spec newest = @journeys[application].slip
   prove if reaction.event is :accepted(_, next) | :heard_refusal(next) {
     next.application == application and next.serial == newest.serial + 1
@@ -198,23 +196,24 @@ pub fn Network.resume(edit self, application: Str, office: Str) -> Outcome? {
 
 // Returns none if that office has nothing to withdraw.
 pub fn Network.withdraw(edit self, application: Str, office: Str) -> Outcome? {
-  reaction = try @offices[office].withdraw(application)
+  reaction = try @offices[office].withdraw(application, @directory)
   Outcome { event: reaction.event, sent: @mail.post_all(reaction.messages) }
 }
 
-pub fn Network.repeat_offer(edit self, office: Str, offer: OfferId) -> List<MessageId> {
+pub fn Network.repeat(edit self, office: Str, request: Request) -> List<MessageId> {
   // The holder of a traveling slip can always offer it again.
-  claim if @journeys.get(offer.application) is some(journey)
+  claim if request is :offer(offer)
+      and @journeys.get(offer.application) is some(journey)
       and offer == offer_id(journey.slip)
       and office == journey.slip.holder
       and journey.slip.status() is :traveling(task) {
     @mail.has_only(result, Message { from: office, to: task.office, body: :offer(journey.slip) })
   }
 
-  @mail.post_all(@offices[office].repeat_offer(offer))
+  @mail.post_all(@offices[office].repeat(request))
 }
 
-pub fn Network.take_turn(edit self, office: Str) -> OfferId? { @offices[office].take_turn() }
+pub fn Network.take_turn(edit self, office: Str) -> Request? { @offices[office].take_turn() }
 
 pub fn Network.lose(edit self, id: MessageId) { _ = @mail.remove(id) }
 
@@ -229,7 +228,8 @@ fn observe(edit journeys: Map<ApplicationName, Journey>, event: Event) {
       journey.work.push(task)
     }
     :heard_refusal(slip) | :resumed(slip) => journeys[slip.application].slip = slip
-    :refused(_) | :answered_again(_) | :dropped_copy | :ignored_answer | :took_withdrawal => {}
+    :refused(_) | :answered_again(_) | :dropped_copy | :ignored_answer => {}
+    :took_withdrawal | :answered_notice | :heard_receipt | :ignored_receipt => {}
   }
 }
 

@@ -9,10 +9,10 @@ fn Network.settle(edit self, refuser: Str = "") {
   }
 }
 
-fn Network.repeat_offers(edit self, office: Str) {
+fn Network.repeat_requests(edit self, office: Str) {
   turns = @offices[office].outbox.size
   for _ in 0..turns {
-    if @take_turn(office) is some(id) { _ = @repeat_offer(office, id) }
+    if @take_turn(office) is some(request) { _ = @repeat(office, request) }
   }
 }
 
@@ -55,7 +55,7 @@ fn Network.play(edit self, move: Move) {
     :deliver(number, verdict) => _ = @deliver(@pick(number) else return, verdict)
     :lose(number) => @lose(@pick(number) else return)
     :duplicate(number) => _ = @duplicate(@pick(number) else return)
-    :repeat(number) => @repeat_offers(office_names[Int(number) % office_names.size])
+    :repeat(number) => @repeat_requests(office_names[Int(number) % office_names.size])
     :resume(number) => for application in ["bakery", "cafe"] {
       _ = @resume(application, office_names[Int(number) % office_names.size])
     }
@@ -72,7 +72,7 @@ fn after_disorder(moves: [Move]) -> Network {
 
 test "after any disorder, two slips come to rest with one copy each" (moves: List<Move>) {
   var network = after_disorder(moves)
-  for name in office_names { network.repeat_offers(name) }
+  for name in office_names { network.repeat_requests(name) }
   network.settle()
 
   for application, journey in network.journeys {

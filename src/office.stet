@@ -4,7 +4,7 @@ part duties
 
 import ./slip { ApplicationName, OfficeName, Slip, Step, Task }
 
-// How many ticks an office waits for an answer. The wait doubles with each repeat of the offer.
+// How many ticks an office waits for an answer. The wait doubles with each repeat of the request.
 pub const first_wait = 4
 const longest_wait = 64
 
@@ -13,9 +13,20 @@ pub type Verdict = accepted | refused
 // Names one offer, however many times it's sent.
 pub data OfferId { application: ApplicationName, serial: Int }
 
-pub type Body = offer(Slip) | answer(OfferId, Verdict)
+// Names the notice that tells one office of a withdrawal, however many times it's sent.
+pub data NoticeId { application: ApplicationName, to: OfficeName }
+
+// What an office repeats until it's answered.
+pub type Request = offer(OfferId) | notice(NoticeId)
+
+pub type Body =
+  | offer(Slip)
+  | answer(OfferId, Verdict)
+  | notice(ApplicationName)
+  | receipt(ApplicationName)
+
 pub data Message { from: OfficeName, to: OfficeName, body: Body }
-pub type Kind = offer | acceptance | refusal
+pub type Kind = offer | acceptance | refusal | notice | receipt
 
 // What an office did. A case that holds a slip holds the new one that the office saved.
 pub type Event =
@@ -28,6 +39,9 @@ pub type Event =
   | ignored_answer
   | resumed(Slip)
   | took_withdrawal
+  | answered_notice
+  | heard_receipt
+  | ignored_receipt
 
 pub data Reaction { event: Event, messages: List<Message> = [] }
 
@@ -37,29 +51,49 @@ pub type Office {
   pub readonly copies: Map<ApplicationName, Slip> = Map(),
   // These are never forgotten, since a repeat of an offer can arrive at any later time.
   pub readonly answers: Map<OfferId, Verdict> = Map(),
-  // The offers to go through after a restart. One that's been answered is dropped on its turn.
-  pub readonly outbox: Deque<OfferId> = Deque(),
+  // The requests to go through after a restart. One that's been answered is dropped on its turn.
+  pub readonly outbox: Deque<Request> = Deque(),
   // The steps of each application that was handed in here, which outlast the office's copy.
   pub readonly taken_in: Map<ApplicationName, List<Step>> = Map(),
   // The applications that the office knows to be withdrawn. It never forgets one.
   pub readonly withdrawals: Set<ApplicationName> = Set(),
+  // The notices that it has sent, and has no receipt for.
+  pub readonly notices: Set<NoticeId> = Set(),
 }
   claim every application, slip in @copies {
     slip.application == application and slip.holder == @name
   }
   claim every _, slip in @copies {
-    if slip.status() is :traveling(_) { @outbox.has(offer_id(slip)) }
+    if slip.status() is :traveling(_) { @outbox.has(:offer(offer_id(slip))) }
   }
 
 pub fn offer_id(slip: Slip) -> OfferId {
   OfferId { application: slip.application, serial: slip.serial }
 }
 
-// The offer that a message makes or answers.
-pub fn Message.offer(self) -> OfferId {
+pub fn Message.application(self) -> Str {
   match @body {
-    :offer(slip) => offer_id(slip)
-    :answer(id, _) => id
+    :offer(slip) => slip.application
+    :answer(id, _) => id.application
+    :notice(application) | :receipt(application) => application
+  }
+}
+
+// The number of the slip that a message offers or answers.
+pub fn Message.serial(self) -> Int? {
+  match @body {
+    :offer(slip) => slip.serial
+    :answer(id, _) => id.serial
+    :notice(_) | :receipt(_) => none
+  }
+}
+
+// Returns none if the message needs no answer.
+pub fn Message.request(self) -> Request? {
+  match @body {
+    :offer(slip) => :offer(offer_id(slip))
+    :notice(application) => :notice(NoticeId { application, to: @to })
+    :answer(_, _) | :receipt(_) => none
   }
 }
 
@@ -68,6 +102,8 @@ pub fn Message.kind(self) -> Kind {
     :offer(_) => :offer
     :answer(_, :accepted) => :acceptance
     :answer(_, :refused) => :refusal
+    :notice(_) => :notice
+    :receipt(_) => :receipt
   }
 }
 
@@ -86,7 +122,7 @@ fn Office.keep(edit self, slip: Slip) -> List<Message> {
   proved require slip.holder == @name
 
   @copies[slip.application] = slip
-  if slip.status() is :traveling(_) { @outbox.push_back(offer_id(slip)) }
+  if slip.status() is :traveling(_) { @outbox.push_back(:offer(offer_id(slip))) }
   onward_offers(slip)
 }
 
@@ -96,8 +132,22 @@ pub fn Office.take_in(edit self, application: Str, steps: [Step]) -> Reaction {
   Reaction { messages: @keep(slip), event: :took_in(slip) }
 }
 
+// `verdict` only counts if the message is a new offer.
+pub fn Office.receive(edit self, message: Message, verdict: Verdict) -> Reaction {
+  proved require if message.body is :offer(slip) {
+    slip.status() is :traveling(asked) and asked.office == @name
+  }
+
+  match message.body {
+    :offer(slip) => @receive_offer(slip, verdict)
+    :answer(id, answer) => @receive_answer(id, answer)
+    :notice(application) => @receive_notice(application, message.from)
+    :receipt(application) => @receive_receipt(NoticeId { application, to: message.from })
+  }
+}
+
 // `verdict` is what the office thinks of the task today. It only counts if the offer is new.
-pub fn Office.receive_offer(edit self, slip: Slip, verdict: Verdict) -> Reaction {
+fn Office.receive_offer(edit self, slip: Slip, verdict: Verdict) -> Reaction {
   proved require slip.status() is :traveling(asked) and asked.office == @name
 
   :traveling(task) = slip.status() else panic("only a traveling slip is offered")
@@ -117,15 +167,15 @@ pub fn Office.receive_offer(edit self, slip: Slip, verdict: Verdict) -> Reaction
   // Any copy that this replaces is from an earlier visit, so it has been accepted since.
   next = slip.after_acceptance()
   offers = @keep(next)
-  receipts: List<Message> = if slip.holder == @name { [] } else { [@answer(slip, :accepted)] }
-  Reaction { messages: receipts + offers, event: :accepted(task, next) }
+  answers: List<Message> = if slip.holder == @name { [] } else { [@answer(slip, :accepted)] }
+  Reaction { messages: answers + offers, event: :accepted(task, next) }
 }
 
 fn Office.answer(self, slip: Slip, verdict: Verdict) -> Message {
   Message { from: @name, to: slip.holder, body: :answer(offer_id(slip), verdict) }
 }
 
-pub fn Office.receive_answer(edit self, id: OfferId, verdict: Verdict) -> Reaction {
+fn Office.receive_answer(edit self, id: OfferId, verdict: Verdict) -> Reaction {
   slip = @unanswered(id) else return Reaction { event: :ignored_answer }
   if verdict is :accepted {
     @copies.swap_remove(id.application)
@@ -142,24 +192,40 @@ fn Office.unanswered(self, id: OfferId) -> read Slip? {
   if slip.serial == id.serial { slip } else { none }
 }
 
-// Gives the offer at the front of the outbox its turn. If that's still unanswered, it's returned,
-// and goes to the back. So a restart carries on from where the last one was cut short.
-pub fn Office.take_turn(edit self) -> OfferId? {
-  spec waiting = (old @outbox).items()
-  claim @outbox.items() == if result is some(id) { waiting[1..] + [id] } else { waiting[1..] }
-  claim if result is some(id) { id == waiting[0] }
-
-  id = @outbox[0]
-  is_answered = @unanswered(id) is none
-  @outbox.pop_front()
-  if is_answered { return none }
-  @outbox.push_back(id)
-  id
+fn Office.receive_notice(self, application: Str, sender: Str) -> Reaction {
+  receipt = Message { from: @name, to: sender, body: :receipt(application) }
+  Reaction { event: :answered_notice, messages: [receipt] }
 }
 
-// All that an office does about silence is to send the same offer to the same office.
-pub fn Office.repeat_offer(self, id: OfferId) -> List<Message> {
-  onward_offers(@unanswered(id) else return [])
+fn Office.receive_receipt(edit self, id: NoticeId) -> Reaction {
+  Reaction { event: if @notices.swap_remove(id) { :heard_receipt } else { :ignored_receipt } }
+}
+
+// Gives the request at the front of the outbox its turn. If it's still unanswered, it's returned,
+// and goes to the back. So a restart carries on from where the last one was cut short.
+pub fn Office.take_turn(edit self) -> Request? {
+  spec waiting = (old @outbox).items()
+  claim @outbox.items() == if result is some(kept) { waiting[1..] + [kept] } else { waiting[1..] }
+  claim if result is some(kept) { kept == waiting[0] }
+
+  request = @outbox[0]
+  is_answered = match request {
+    :offer(id) => @unanswered(id) is none
+    :notice(id) => not @notices.has(id)
+  }
+
+  @outbox.pop_front()
+  if is_answered { return none }
+  @outbox.push_back(request)
+  request
+}
+
+// All that an office does about silence is to send the same request to the same office.
+pub fn Office.repeat(self, request: Request) -> List<Message> {
+  match request {
+    :offer(id) => onward_offers(@unanswered(id) else return [])
+    :notice(id) => if @notices.has(id) { [@notice(id)] } else { [] }
+  }
 }
 
 // Returns none if the application isn't waiting for a person here.
@@ -170,9 +236,32 @@ pub fn Office.resume(edit self, application: Str) -> Reaction? {
   Reaction { messages: @keep(next), event: :resumed(next) }
 }
 
-// Returns none if the application wasn't taken in here, or has already been withdrawn.
-pub fn Office.withdraw(edit self, application: Str) -> Reaction? {
-  if not @taken_in.has(application) or @withdrawals.has(application) { return none }
+// Returns none if the application wasn't taken in here, or has already been withdrawn. Notices go
+// out in the order of `directory`, which names all the offices.
+pub fn Office.withdraw(edit self, application: Str, directory: Set<OfficeName>) -> Reaction? {
+  if @withdrawals.has(application) { return none }
+  steps = try @taken_in.get(application)
+  recipients = listed_offices(steps, directory)
   @withdrawals.add(application)
-  Reaction { event: :took_withdrawal }
+  var messages = List<Message>()
+  for to in recipients {
+    if to == @name { continue }
+    id = NoticeId { application, to }
+    @notices.add(id)
+    @outbox.push_back(:notice(id))
+    messages.push(@notice(id))
+  }
+
+  Reaction { event: :took_withdrawal, messages }
+}
+
+// Each office that any of the steps lists, once, in the directory's order.
+fn listed_offices(steps: [Step], directory: Set<OfficeName>) -> List<OfficeName> {
+  var listed = Set<OfficeName>()
+  for step in steps { listed.extend(step.offices) }
+  listed.keys().sorted_by(name => directory.position(name) else panic("a step lists real offices"))
+}
+
+fn Office.notice(self, id: NoticeId) -> Message {
+  Message { from: @name, to: id.to, body: :notice(id.application) }
 }

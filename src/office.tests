@@ -1,5 +1,7 @@
 import ./samples { inspect, perform, permit, publish, reserve }
 
+const directory: Set<Text> = Set.of(["desk", "fire", "gazette", "annex", "registry"])
+
 fn bakery(serial: Int) -> OfferId { OfferId { application: "bakery", serial } }
 
 // An office that has just offered the bakery's slip to the registry.
@@ -34,19 +36,19 @@ test "a repeated offer gets the first answer, and changes nothing" {
 
 test "an office repeats its offer until it's accepted, and then drops its copy" {
   var desk = offering("desk")
-  expect recipients(desk.repeat_offer(bakery(1))) == ["registry"]
+  expect recipients(desk.repeat(:offer(bakery(1)))) == ["registry"]
   expect desk.receive_answer(bakery(1), :accepted) == Reaction { event: :dropped_copy }
-  expect desk.copies.is_empty() and desk.repeat_offer(bakery(1)).is_empty()
+  expect desk.copies.is_empty() and desk.repeat(:offer(bakery(1))).is_empty()
 }
 
 test "a refusal that arrives twice doesn't count against the alternate" {
   var desk = offering("desk")
   expect recipients(desk.receive_answer(bakery(1), :refused).messages) == ["annex"]
   expect desk.receive_answer(bakery(1), :refused) == Reaction { event: :ignored_answer }
-  expect recipients(desk.repeat_offer(bakery(2))) == ["annex"]
+  expect recipients(desk.repeat(:offer(bakery(2)))) == ["annex"]
 }
 
-test "an office that accepts its own offer keeps the new copy, and needs no receipt" {
+test "an office that accepts its own offer keeps the new copy, and needs no answer" {
   var registry = offering("registry")
   reaction = registry.receive_offer(registry.copies["bakery"], :accepted)
   expect recipients(reaction.messages) == ["fire"]
@@ -67,7 +69,25 @@ test "only the office that took an application in takes its withdrawal, and only
   var registry = Office("registry"), desk = offering("desk")
   _ = registry.receive_offer(first_slip(), :accepted)
   _ = desk.receive_answer(bakery(1), :accepted)
-  expect registry.withdraw("bakery") is none
-  expect desk.withdraw("bakery") is not none
-  expect desk.withdraw("bakery") is none
+  expect registry.withdraw("bakery", directory) is none
+  expect desk.withdraw("bakery", directory) is not none
+  expect desk.withdraw("bakery", directory) is none
+}
+
+test "each other office that the steps list gets one notice, in the directory's order" {
+  var fire = Office("fire")
+  _ = fire.take_in("bakery", [reserve(), inspect(), publish()])
+  expect fire.withdraw("bakery", directory) is some(reaction)
+    and recipients(reaction.messages) == ["gazette", "annex", "registry"]
+}
+
+test "a notice is repeated until its receipt arrives" {
+  var desk = offering("desk"), fire = Office("fire")
+  notice = (desk.withdraw("bakery", directory) else panic("it was taken in")).messages[0]
+  request = Request.notice(NoticeId { application: "bakery", to: "fire" })
+  receipt = fire.receive(notice, :accepted).messages[0]
+  expect desk.repeat(request) == [notice]
+  expect desk.receive(receipt, :accepted).event == :heard_receipt
+  expect desk.repeat(request).is_empty()
+  expect desk.receive(receipt, :accepted).event == :ignored_receipt
 }

@@ -54,7 +54,8 @@ pub proof fn a_traveling_slip_has_an_open_offer(network: Network, application: T
 
   require slip.status() is :traveling(_)
 
-  claim network.offices.get(slip.holder) is some(holder) and holder.outbox.has(offer_id(slip))
+  claim network.offices.get(slip.holder) is some(holder)
+    and holder.outbox.has(:offer(offer_id(slip)))
 }
 
 // What happens when nothing goes wrong: the holder repeats its offer, which arrives, and so does
@@ -67,7 +68,7 @@ fn exchange(edit network: Network, application: Str, verdict: Verdict) {
 
   slip = copy network.journeys[application].slip
   prove slip.application == application
-  offer = network.repeat_offer(slip.holder, offer_id(slip))[0]
+  offer = network.repeat(slip.holder, :offer(offer_id(slip)))[0]
   prove is_newest(slip, network.journeys)
   outcome = network.deliver(offer, verdict)
   if outcome.event is not :accepted(_, _) {

@@ -208,7 +208,7 @@ fn read_kind(edit line: Line) -> Kind? {
   }
 
   if line.skip("message") { return none }
-  fail line.expected(`"offer", "acceptance", "refusal" or "message"`)
+  fail line.expected(`"offer", "acceptance", "refusal", "notice", "receipt" or "message"`)
 }
 
 fn Script.finish_fault(edit self, edit line: Line, effect: Effect, take start: Filter) {

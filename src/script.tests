@@ -32,7 +32,7 @@ test problem {
   "chaos 1 percent until 5\nchaos"        => "7: a script can have only one chaos line"
   "crash desk now"                        => `6: expected "at", "before" or "after", but found "now"`
   "crash desk at 3"                       => `6: expected "down", but found the end of the line`
-  "lose it"                               => `6: expected "offer", "acceptance", "refusal" or "message", but found "it"`
+  "lose it"                               => `6: expected "offer", "acceptance", "refusal", "notice", "receipt" or "message", but found "it"`
   "delay offer 5"                         => `6: expected "by", but found "5"`
   "resume cafe at 3"                      => `6: no application "cafe" has been declared`
   "withdraw cafe at 3"                    => `6: no application "cafe" has been declared`

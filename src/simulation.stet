@@ -3,7 +3,7 @@
 import ./agenda { Agenda }
 import ./faults { Faults }
 import ./network { MessageId, Network }
-import ./office { Event, Message, OfferId, Verdict, first_wait, next_wait }
+import ./office { Event, Message, Request, Verdict, first_wait, next_wait, offer_id }
 import ./outages { Downtime, Outages }
 import ./script { Cue, Script, Tick }
 import ./slip { OfficeName, Step }
@@ -11,8 +11,8 @@ import ./wording
 
 const travel_ticks = 1
 
-// An office's wait for the answer to an offer. It isn't saved, so it's void after another crash.
-data Timer { office: OfficeName, offer: OfferId, next_wait: Tick, crash_count: Int }
+// An office's wait for the answer to a request. It isn't saved, so it's void after another crash.
+data Timer { office: OfficeName, request: Request, next_wait: Tick, crash_count: Int }
 
 // How much of its outbox a restarted office has yet to go through. Another crash voids this too.
 data Backlog { office: OfficeName, turns: Int, crash_count: Int }
@@ -25,7 +25,7 @@ type Simulation {
   outages: Outages = Outages(),
   agenda: Agenda<Job> = Agenda(),
   at_door: Map<OfficeName, List<Cue>> = Map(),  // the errands that wait for a restart, in order
-  endless_offers: Set<OfferId> = Set(),  // those that the trace has said will never be answered
+  endless: Set<Request> = Set(),  // those that the trace has said will never be answered
   application_width: Int,
   office_width: Int,
   unprinted: Text = "",
@@ -62,7 +62,7 @@ fn Simulation.perform(edit self, job: Job) {
     :cue(cue) => @follow(cue)
     :arrival(id) => @deliver(id)
     :timeout(timer) => if timer.crash_count == @outages.crash_count(timer.office) {
-      @repeat_offer(timer.office, timer.offer, timer.next_wait)
+      @repeat(timer.office, timer.request, timer.next_wait)
     }
     :restart(office) => @restart(office)
     :backlog(backlog) => if backlog.crash_count == @outages.crash_count(backlog.office) {
@@ -123,7 +123,7 @@ fn Simulation.get_in(edit self, application: Str, office: Str, take errand: Cue)
 
 fn Simulation.deliver(edit self, id: MessageId) {
   message = @network.message(id)
-  application = message.offer().application
+  application = message.application()
   if @outages.is_down(message.to) {
     @network.lose(id)
     return @note(application, "", "!! {wording.name(message)} finds the office down")
@@ -136,7 +136,7 @@ fn Simulation.deliver(edit self, id: MessageId) {
 
   verdict = @verdict_on(message)
   outcome = @network.deliver(id, verdict)
-  @note(application, message.to, wording.receipt(message, outcome.event))
+  @note(application, message.to, wording.reaction(message, outcome.event))
   @note_save(outcome.event)
   if @faults.strike(:after_save, message, @agenda.now) is some(:crash_after(downtime)) {
     for unsent in outcome.sent { @network.lose(unsent) }
@@ -155,7 +155,7 @@ fn Simulation.crash(edit self, application: Str, office: Str, downtime: Downtime
   @note(application, office, "!! crashes{moment}, and is down {wording.length(left)}")
 }
 
-// The office can't tell which of its offers got out before the crash, so it repeats them all.
+// The office can't tell which of its requests got out before the crash, so it repeats them all.
 fn Simulation.restart(edit self, office: Str) {
   if not @outages.end_if_due(office, @agenda.now) { return }
   @note("", office, "restarts")
@@ -164,12 +164,12 @@ fn Simulation.restart(edit self, office: Str) {
   for errand in @at_door.swap_remove(office) else [] { @follow(errand) }
 }
 
-// Repeats one offer a tick, since a whole backlog at once keeps crash-prone offices knocking each
+// Repeats one request a tick, since a whole backlog at once keeps crash-prone offices knocking each
 // other over.
 fn Simulation.work_off(edit self, backlog: Backlog) {
   for turns in reverse 0..backlog.turns {
-    offer = @network.take_turn(backlog.office) else continue
-    @repeat_offer(backlog.office, offer, first_wait)
+    request = @network.take_turn(backlog.office) else continue
+    @repeat(backlog.office, request, first_wait)
     return @agenda.add(1, :backlog(Backlog { ..backlog, turns }))
   }
 }
@@ -177,7 +177,7 @@ fn Simulation.work_off(edit self, backlog: Backlog) {
 // An office only decides on a new offer, so no other message uses up a scripted refusal.
 fn Simulation.verdict_on(edit self, message: Message) -> Verdict {
   is_new =
-    message.body is :offer(_) and not @network.offices[message.to].answers.has(message.offer())
+    message.body is :offer(slip) and not @network.offices[message.to].answers.has(offer_id(slip))
   if is_new and @faults.strike(:at_decision, message, @agenda.now) is some(:refuse) {
     :refused
   } else {
@@ -189,36 +189,36 @@ fn Simulation.send_all(edit self, ids: [MessageId]) {
   for id in ids { @send(id, first_wait, is_repeat: false) }
 }
 
-fn Simulation.repeat_offer(edit self, office: Str, offer: OfferId, wait: Tick) {
-  for id in @network.repeat_offer(office, offer) {
-    to = @network.message(id).to
-    if @outages.is_down_for_good(to) {
+fn Simulation.repeat(edit self, office: Str, request: Request, wait: Tick) {
+  for id in @network.repeat(office, request) {
+    message = @network.message(id)
+    if @outages.is_down_for_good(message.to) {
       // The office can't know that, and would go on for ever. The simulation has to end.
       @network.lose(id)
-      if @endless_offers.has(offer) { continue }
-      @endless_offers.add(offer)
-      @note(offer.application, office, "keeps offering slip {offer.serial} to {to} (not shown)")
+      if @endless.has(request) { continue }
+      @endless.add(request)
+      @note(message.application(), office, wording.sending_for_ever(message))
     } else {
       @send(id, wait, is_repeat: true)
     }
   }
 }
 
-// If the message is an offer, its sender waits `wait` ticks for the answer.
+// If the message is an offer or a notice, its sender waits `wait` ticks for the answer.
 fn Simulation.send(edit self, id: MessageId, wait: Tick, is_repeat: Bool) {
   message = @network.message(id)
-  if message.body is :offer(slip) {
-    @note(slip.application, message.from, wording.offering(slip, is_repeat))
-    @set_timer(message.from, message.offer(), wait)
+  if message.request() is some(request) {
+    @note(message.application(), message.from, wording.sending(message, is_repeat))
+    @set_timer(message.from, request, wait)
   }
 
   // What an office sends to itself never leaves the building.
   if message.to == message.from { @agenda.add(0, :arrival(id)) } else { @transmit(id, message) }
 }
 
-fn Simulation.set_timer(edit self, office: Str, offer: OfferId, wait: Tick) {
+fn Simulation.set_timer(edit self, office: Str, request: Request, wait: Tick) {
   crash_count = @outages.crash_count(office)
-  @agenda.add(wait, :timeout(Timer { office, offer, next_wait: next_wait(wait), crash_count }))
+  @agenda.add(wait, :timeout(Timer { office, request, next_wait: next_wait(wait), crash_count }))
 }
 
 fn Simulation.transmit(edit self, id: MessageId, message: Message) {
@@ -240,7 +240,7 @@ fn Simulation.transmit(edit self, id: MessageId, message: Message) {
     else => panic("that fault doesn't strike in transit")
   }
 
-  @note(message.offer().application, "", "!! {wording.name(message)} {fate}")
+  @note(message.application(), "", "!! {wording.name(message)} {fate}")
 }
 
 fn Simulation.note_save(edit self, event: Event) {

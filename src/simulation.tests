@@ -337,3 +337,52 @@ test "an applicant waits at the door to withdraw, in turn with the others" {
   ahead = play([closed, "withdraw cafe at 1"])
   expect ahead.contains(" 7 annex restarts\n 7 cafe (a person finds nothing to withdraw)\n")
 }
+
+test "lost notices are repeated with the same waits as offers" {
+  output = play(["withdraw bakery at 0", "lose notice to annex times 6"])
+  for tick in [4, 12, 28, 60, 124, 188] {
+    expect output.contains(" {tick} bakery desk has no receipt, and sends a notice to annex again")
+  }
+
+  expect output.count("!! the notice from desk to annex is lost") == 6
+  expect output.count("has no receipt") == 6
+}
+
+test "after a restart, notices and offers take turns" {
+  output = play([
+    "submit cafe to desk for inspect",
+    "withdraw cafe at 0",
+    "submit dairy to desk for inspect",
+    "lose message until 1",
+    "crash desk at 1 down 9",
+  ])
+  expect output.contains(" 11 cafe desk has no answer")
+  expect output.contains(" 12 cafe desk has no receipt")
+  expect output.contains(" 13 dairy desk has no answer")
+}
+
+test "each endless notice is mentioned once, however often its sender restarts" {
+  output = play([
+    "crash annex at 0 down forever",
+    "crash gazette at 0 down forever",
+    "withdraw bakery at 0",
+    "crash desk at 10 down 5",
+  ])
+  expect output.count("keeps sending a notice to annex (not shown)") == 1
+  expect output.count("keeps sending a notice to gazette (not shown)") == 1
+}
+
+// From tick 50 on, the only messages are notices and receipts.
+test "faults strike notices and receipts, unless they ask for a slip" {
+  kind = each("notice", "receipt", "message", "offer")
+  office = if kind == "receipt" { "desk" } else { "fire" }
+  fault = each(
+    "lose {kind}",
+    "delay {kind} by 2",
+    "duplicate {kind} after 2",
+    "crash {office} before {kind} down 2",
+    "crash {office} after {kind} down 2",
+  )
+  expect strikes("withdraw bakery at 50\n{fault} since 50 for bakery") == (kind != "offer")
+  expect not strikes("withdraw bakery at 50\n{fault} since 50 slip {each(1, 5)}")
+}

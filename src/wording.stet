@@ -14,12 +14,22 @@ pub fn length(downtime: Downtime) -> Text {
 }
 
 pub fn name(message: Message) -> Text {
-  "the {message.kind().name} of slip {message.offer().serial} from {message.from} to {message.to}"
+  of_slip = if message.serial() is some(serial) { " of slip {serial}" } else { "" }
+  "the {message.kind().name}{of_slip} from {message.from} to {message.to}"
 }
 
 // What an office did about a message.
-pub fn receipt(message: Message, event: Event) -> Text {
-  serial = message.offer().serial
+pub fn reaction(message: Message, event: Event) -> Text {
+  match event {
+    :answered_notice => "answers the notice from {message.from}"
+    :heard_receipt => "hears that {message.from} has the notice"
+    :ignored_receipt => "ignores a late receipt from {message.from}"
+    else => reaction_about_slip(message, event)
+  }
+}
+
+fn reaction_about_slip(message: Message, event: Event) -> Text {
+  serial = message.serial() else panic("that event comes from an offer or its answer")
   match (message.body, event) {
     (_, :accepted(task, slip)) => {
       step = slip.steps[task.step].name
@@ -37,7 +47,25 @@ pub fn receipt(message: Message, event: Event) -> Text {
   }
 }
 
-pub fn offering(slip: Slip, is_repeat: Bool) -> Text {
+// What an office says as it sends an offer or a notice.
+pub fn sending(message: Message, is_repeat: Bool) -> Text {
+  if message.body is :offer(slip) { return offering(slip, is_repeat) }
+  notice = "sends a notice to {message.to}"
+  if is_repeat { "has no receipt, and {notice} again" } else { notice }
+}
+
+// What stands for all the repeats of an offer or a notice that will never be answered.
+pub fn sending_for_ever(message: Message) -> Text {
+  what = if message.body is :offer(slip) {
+    "offering slip {slip.serial}"
+  } else {
+    "sending a notice"
+  }
+
+  "keeps {what} to {message.to} (not shown)"
+}
+
+fn offering(slip: Slip, is_repeat: Bool) -> Text {
   :traveling(task) = slip.status() else panic("only a traveling slip is offered")
   recipient = if task.office == slip.holder { "itself" } else { task.office[..] }
   if is_repeat {
