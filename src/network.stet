@@ -14,7 +14,7 @@ pub data Journey {
   work: List<Task> = [],  // all that any office has done or undone, in order
 }
 
-pub data Outcome { event: Event, sent: List<MessageId> }
+pub data Outcome { event: Event, sent: List<MessageId>, has_learned: Bool = false }
 
 type Mail { in_flight: Map<MessageId, Message> = Map(), next_id: MessageId = 0 }
 
@@ -169,12 +169,13 @@ pub fn Network.deliver(edit self, id: MessageId, verdict: Verdict) -> Outcome {
     stays_genuine(other, old @offices, @offices, old @journeys, @journeys)
   }
 
-  prove every sent in reaction.messages { is_genuine(sent, @offices, @journeys) }
+  prove every reply in reaction.messages { is_genuine(reply, @offices, @journeys) }
 
   // Either answer to the newest slip leaves fewer offers to make.
   prove only_gets_nearer(old @journeys, @journeys) by { an_answer_brings_rest_nearer(newest) }
 
-  Outcome { event: reaction.event, sent: @mail.post_all(reaction.messages) }
+  sent = @mail.post_all(reaction.messages)
+  Outcome { event: reaction.event, sent, has_learned: reaction.has_learned }
 }
 
 // Returns none if the application isn't waiting for a person at that office.

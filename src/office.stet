@@ -25,7 +25,13 @@ pub type Body =
   | notice(ApplicationName)
   | receipt(ApplicationName)
 
-pub data Message { from: OfficeName, to: OfficeName, body: Body }
+pub data Message {
+  from: OfficeName,
+  to: OfficeName,
+  body: Body,
+  has_news: Bool = false,  // whether the sender knew that the application is withdrawn
+}
+
 pub type Kind = offer | acceptance | refusal | notice | receipt
 
 // What an office did. A case that holds a slip holds the new one that the office saved.
@@ -43,7 +49,11 @@ pub type Event =
   | heard_receipt
   | ignored_receipt
 
-pub data Reaction { event: Event, messages: List<Message> = [] }
+pub data Reaction {
+  event: Event,
+  messages: List<Message> = [],
+  has_learned: Bool = false,  // whether the office first learned of a withdrawal
+}
 
 pub type Office {
   pub readonly name: OfficeName,
@@ -109,13 +119,20 @@ pub fn Message.kind(self) -> Kind {
 
 pub fn next_wait(wait: Int) -> Int { min(2 * wait, longest_wait) }
 
-// The offer that passes a slip on, if it has somewhere to go.
-fn onward_offers(slip: Slip) -> List<Message> {
-  :traveling(task) = slip.status() else return []
-  [Message { from: slip.holder, to: task.office, body: :offer(slip) }]
+pub fn Office.new(name: Str) -> Office { Office { name } }
+
+// Every message is made here, as it's sent, so that even a repeat carries the news.
+fn Office.message(self, to: Str, take body: Body) -> Message {
+  var message = Message { from: @name, to, body }
+  message.has_news = @withdrawals.has(message.application())
+  message
 }
 
-pub fn Office.new(name: Str) -> Office { Office { name } }
+// The offer that passes a slip on, if it has somewhere to go.
+fn Office.onward_offers(self, slip: Slip) -> List<Message> {
+  :traveling(task) = slip.status() else return []
+  [@message(task.office, :offer(slip))]
+}
 
 // Saves a new slip, and returns the offer that passes it on.
 fn Office.keep(edit self, slip: Slip) -> List<Message> {
@@ -123,7 +140,7 @@ fn Office.keep(edit self, slip: Slip) -> List<Message> {
 
   @copies[slip.application] = slip
   if slip.status() is :traveling(_) { @outbox.push_back(:offer(offer_id(slip))) }
-  onward_offers(slip)
+  @onward_offers(slip)
 }
 
 pub fn Office.take_in(edit self, application: Str, steps: [Step]) -> Reaction {
@@ -132,18 +149,21 @@ pub fn Office.take_in(edit self, application: Str, steps: [Step]) -> Reaction {
   Reaction { messages: @keep(slip), event: :took_in(slip) }
 }
 
-// `verdict` only counts if the message is a new offer.
+// Learns any news, and then acts on the message. `verdict` only counts if it's a new offer.
 pub fn Office.receive(edit self, message: Message, verdict: Verdict) -> Reaction {
   proved require if message.body is :offer(slip) {
     slip.status() is :traveling(asked) and asked.office == @name
   }
 
-  match message.body {
+  has_learned = message.has_news and @withdrawals.add(message.application())
+  reaction = match message.body {
     :offer(slip) => @receive_offer(slip, verdict)
     :answer(id, answer) => @receive_answer(id, answer)
     :notice(application) => @receive_notice(application, message.from)
     :receipt(application) => @receive_receipt(NoticeId { application, to: message.from })
   }
+
+  Reaction { ..reaction, has_learned }
 }
 
 // `verdict` is what the office thinks of the task today. It only counts if the offer is new.
@@ -172,7 +192,7 @@ fn Office.receive_offer(edit self, slip: Slip, verdict: Verdict) -> Reaction {
 }
 
 fn Office.answer(self, slip: Slip, verdict: Verdict) -> Message {
-  Message { from: @name, to: slip.holder, body: :answer(offer_id(slip), verdict) }
+  @message(slip.holder, :answer(offer_id(slip), verdict))
 }
 
 fn Office.receive_answer(edit self, id: OfferId, verdict: Verdict) -> Reaction {
@@ -193,8 +213,7 @@ fn Office.unanswered(self, id: OfferId) -> read Slip? {
 }
 
 fn Office.receive_notice(self, application: Str, sender: Str) -> Reaction {
-  receipt = Message { from: @name, to: sender, body: :receipt(application) }
-  Reaction { event: :answered_notice, messages: [receipt] }
+  Reaction { event: :answered_notice, messages: [@message(sender, :receipt(application))] }
 }
 
 fn Office.receive_receipt(edit self, id: NoticeId) -> Reaction {
@@ -223,8 +242,8 @@ pub fn Office.take_turn(edit self) -> Request? {
 // All that an office does about silence is to send the same request to the same office.
 pub fn Office.repeat(self, request: Request) -> List<Message> {
   match request {
-    :offer(id) => onward_offers(@unanswered(id) else return [])
-    :notice(id) => if @notices.has(id) { [@notice(id)] } else { [] }
+    :offer(id) => @onward_offers(@unanswered(id) else return [])
+    :notice(id) => if @notices.has(id) { [@message(id.to, :notice(id.application))] } else { [] }
   }
 }
 
@@ -249,7 +268,7 @@ pub fn Office.withdraw(edit self, application: Str, directory: Set<OfficeName>) 
     id = NoticeId { application, to }
     @notices.add(id)
     @outbox.push_back(:notice(id))
-    messages.push(@notice(id))
+    messages.push(@message(to, :notice(application)))
   }
 
   Reaction { event: :took_withdrawal, messages }
@@ -260,8 +279,4 @@ fn listed_offices(steps: [Step], directory: Set<OfficeName>) -> List<OfficeName>
   var listed = Set<OfficeName>()
   for step in steps { listed.extend(step.offices) }
   listed.keys().sorted_by(name => directory.position(name) else panic("a step lists real offices"))
-}
-
-fn Office.notice(self, id: NoticeId) -> Message {
-  Message { from: @name, to: id.to, body: :notice(id.application) }
 }

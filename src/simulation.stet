@@ -136,6 +136,10 @@ fn Simulation.deliver(edit self, id: MessageId) {
 
   verdict = @verdict_on(message)
   outcome = @network.deliver(id, verdict)
+  if outcome.has_learned {
+    @note(application, message.to, "learns of the withdrawal from {message.from}")
+  }
+
   @note(application, message.to, wording.reaction(message, outcome.event))
   @note_save(outcome.event)
   if @faults.strike(:after_save, message, @agenda.now) is some(:crash_after(downtime)) {

@@ -386,3 +386,32 @@ test "faults strike notices and receipts, unless they ask for a slip" {
   expect strikes("withdraw bakery at 50\n{fault} since 50 for bakery") == (kind != "offer")
   expect not strikes("withdraw bakery at 50\n{fault} since 50 slip {each(1, 5)}")
 }
+
+test "an office learns of a withdrawal once, however many notices it gets" {
+  output = play(["withdraw bakery at 50", "lose receipt from fire"])
+  expect output.contains(" 51 bakery fire learns of the withdrawal from desk\n")
+  expect output.count("fire answers the notice") == 2 and output.count("fire learns") == 1
+}
+
+test "a repeated offer carries the news, and so does a repeated answer" {
+  by_offer = play(["lose notice until 40", "lose offer", "withdraw bakery at 2"])
+  expect by_offer.contains(" 5 bakery registry learns of the withdrawal from desk\n")
+  by_answer =
+    play(["lose notice to registry until 40", "lose acceptance from fire", "withdraw bakery at 3"])
+  expect by_answer.contains(
+    " 7 bakery registry learns of the withdrawal from fire\n 7 bakery registry hears that fire"
+  )
+}
+
+test "a message that was sent before the withdrawal doesn't carry the news" {
+  output = play(["lose notice until 40", "withdraw bakery at 0"])
+  expect output.contains(" 1 bakery registry accepts slip 1")
+  expect output.contains(" 61 bakery registry learns")
+}
+
+test "the news is saved with whatever the office does about the message" {
+  before = play(["withdraw bakery at 50", "crash fire before notice down 2"])
+  expect before.contains(" 55 bakery fire learns")
+  after = play(["withdraw bakery at 50", "crash fire after notice down 2"])
+  expect after.contains(" 51 bakery fire learns") and after.count("fire learns") == 1
+}
