@@ -48,7 +48,7 @@ spec fn carries_on(slip: Slip, direction: Direction) -> Bool {
   match slip.status() {
     :traveling(task) => task.direction == direction
     :completed => direction is :perform
-    :unwound => direction is :undo
+    :unwound | :withdrawn => direction is :undo
     :waiting_for_person => false
   }
 }
@@ -194,9 +194,9 @@ proof fn stays_genuine(
   claim is_genuine(message, after, later)
 }
 
-proof fn one_more_refusal(slip: Slip, offices: Offices) {
+proof fn one_more_refusal(slip: Slip, knows: Bool, offices: Offices) {
   require has_real_refusals(slip, offices)
   require slip.status() is :traveling(task)
     and saved_answer(offices, task.office, offer_id(slip)) == :refused
-  claim if slip.after_refusal() returns next { has_real_refusals(next, offices) }
+  claim if slip.after_refusal(knows) returns next { has_real_refusals(next, offices) }
 }

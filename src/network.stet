@@ -78,7 +78,7 @@ pub fn Network.submit(edit self, application: Str, steps: [Step], office: Str) -
   Outcome { event: reaction.event, sent: @mail.post_all(reaction.messages) }
 }
 
-// `verdict` is the recipient's, if the message is an offer that it hasn't seen.
+// `verdict` is the recipient's, if the message is an offer that needs one.
 pub fn Network.deliver(edit self, id: MessageId, verdict: Verdict) -> Outcome {
   spec arrived = (old @mail).in_flight[id]
 
@@ -121,6 +121,7 @@ pub fn Network.deliver(edit self, id: MessageId, verdict: Verdict) -> Outcome {
 
   // Whatever the office saved follows from the newest slip of the message's application.
   spec application = message.application()
+  spec knows = @offices[message.to].withdrawals.has(application)
   spec newest = @journeys[application].slip
   prove if reaction.event is :accepted(_, next) | :heard_refusal(next) {
     next.application == application and next.serial == newest.serial + 1
@@ -156,7 +157,7 @@ pub fn Network.deliver(edit self, id: MessageId, verdict: Verdict) -> Outcome {
 
   // Any refusal that a slip counts was saved before this delivery, and still stands.
   prove if reaction.event is :heard_refusal(next) { has_real_refusals(next, old @offices) } by {
-    one_more_refusal(newest, old @offices)
+    one_more_refusal(newest, knows, old @offices)
   }
 
   prove if reaction.event is :accepted(_, next) { has_real_refusals(next, old @offices) }
@@ -172,7 +173,9 @@ pub fn Network.deliver(edit self, id: MessageId, verdict: Verdict) -> Outcome {
   prove every reply in reaction.messages { is_genuine(reply, @offices, @journeys) }
 
   // Either answer to the newest slip leaves fewer offers to make.
-  prove only_gets_nearer(old @journeys, @journeys) by { an_answer_brings_rest_nearer(newest) }
+  prove only_gets_nearer(old @journeys, @journeys) by {
+    an_answer_brings_rest_nearer(newest, knows)
+  }
 
   sent = @mail.post_all(reaction.messages)
   Outcome { event: reaction.event, sent, has_learned: reaction.has_learned }
@@ -229,7 +232,11 @@ fn observe(edit journeys: Map<ApplicationName, Journey>, event: Event) {
       journey.work.push(task)
     }
     :heard_refusal(slip) | :resumed(slip) => journeys[slip.application].slip = slip
-    :refused(_) | :answered_again(_) | :dropped_copy | :ignored_answer => {}
+    :refused(_)
+      | :refused_as_withdrawn(_)
+      | :answered_again(_)
+      | :dropped_copy
+      | :ignored_answer => {}
     :took_withdrawal | :answered_notice | :heard_receipt | :ignored_receipt => {}
   }
 }

@@ -39,6 +39,7 @@ pub type Event =
   | took_in(Slip)
   | accepted(Task, Slip)
   | refused(Task)
+  | refused_as_withdrawn(Task)
   | answered_again(Verdict)
   | dropped_copy
   | heard_refusal(Slip)
@@ -149,7 +150,14 @@ pub fn Office.take_in(edit self, application: Str, steps: [Step]) -> Reaction {
   Reaction { messages: @keep(slip), event: :took_in(slip) }
 }
 
-// Learns any news, and then acts on the message. `verdict` only counts if it's a new offer.
+// Whether the message is an offer that's new, and that no withdrawal stops.
+pub fn Office.needs_verdict(self, message: Message) -> Bool {
+  :offer(slip) = message.body else return false
+  will_know = message.has_news or @withdrawals.has(slip.application)
+  not @answers.has(offer_id(slip)) and not (will_know and slip.can_be_stopped())
+}
+
+// Learns any news, and then acts on the message. `verdict` only counts if it needs one.
 pub fn Office.receive(edit self, message: Message, verdict: Verdict) -> Reaction {
   proved require if message.body is :offer(slip) {
     slip.status() is :traveling(asked) and asked.office == @name
@@ -166,7 +174,7 @@ pub fn Office.receive(edit self, message: Message, verdict: Verdict) -> Reaction
   Reaction { ..reaction, has_learned }
 }
 
-// `verdict` is what the office thinks of the task today. It only counts if the offer is new.
+// `verdict` is what the office thinks of the task today.
 fn Office.receive_offer(edit self, slip: Slip, verdict: Verdict) -> Reaction {
   proved require slip.status() is :traveling(asked) and asked.office == @name
 
@@ -177,6 +185,11 @@ fn Office.receive_offer(edit self, slip: Slip, verdict: Verdict) -> Reaction {
   // slip.
   if @answers.get(id) is some(earlier) {
     return Reaction { event: :answered_again(earlier), messages: [@answer(slip, earlier)] }
+  }
+
+  if @withdrawals.has(slip.application) and slip.can_be_stopped() {
+    @answers[id] = :refused
+    return Reaction { event: :refused_as_withdrawn(task), messages: [@answer(slip, :refused)] }
   }
 
   @answers[id] = verdict
@@ -202,7 +215,7 @@ fn Office.receive_answer(edit self, id: OfferId, verdict: Verdict) -> Reaction {
     return Reaction { event: :dropped_copy }
   }
 
-  next = slip.after_refusal()
+  next = slip.after_refusal(@withdrawals.has(id.application))
   Reaction { messages: @keep(next), event: :heard_refusal(next) }
 }
 

@@ -30,12 +30,12 @@ spec fn Mail.has_only(self, sent: [MessageId], message: Message) -> Bool {
   sent.size == 1 and @in_flight.get(sent[0]) == message
 }
 
-proof fn an_answer_brings_rest_nearer(slip: Slip) {
+proof fn an_answer_brings_rest_nearer(slip: Slip, knows: Bool) {
   claim if slip.status() is :traveling(_) and slip.after_acceptance() returns next {
     offers_left(next) < offers_left(slip)
   }
 
-  claim if slip.status() is :traveling(_) and slip.after_refusal() returns next {
+  claim if slip.status() is :traveling(_) and slip.after_refusal(knows) returns next {
     offers_left(next) < offers_left(slip)
   }
 

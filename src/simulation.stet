@@ -3,7 +3,7 @@
 import ./agenda { Agenda }
 import ./faults { Faults }
 import ./network { MessageId, Network }
-import ./office { Event, Message, Request, Verdict, first_wait, next_wait, offer_id }
+import ./office { Event, Message, Request, Verdict, first_wait, next_wait }
 import ./outages { Downtime, Outages }
 import ./script { Cue, Script, Tick }
 import ./slip { OfficeName, Step }
@@ -178,11 +178,10 @@ fn Simulation.work_off(edit self, backlog: Backlog) {
   }
 }
 
-// An office only decides on a new offer, so no other message uses up a scripted refusal.
+// A scripted refusal is used up only if the office has something to decide.
 fn Simulation.verdict_on(edit self, message: Message) -> Verdict {
-  is_new =
-    message.body is :offer(slip) and not @network.offices[message.to].answers.has(offer_id(slip))
-  if is_new and @faults.strike(:at_decision, message, @agenda.now) is some(:refuse) {
+  is_needed = @network.offices[message.to].needs_verdict(message)
+  if is_needed and @faults.strike(:at_decision, message, @agenda.now) is some(:refuse) {
     :refused
   } else {
     :accepted

@@ -415,3 +415,44 @@ test "the news is saved with whatever the office does about the message" {
   after = play(["withdraw bakery at 50", "crash fire after notice down 2"])
   expect after.contains(" 51 bakery fire learns") and after.count("fire learns") == 1
 }
+
+test "an office that knows refuses a step, and uses up no scripted refusal" {
+  output = play([
+    "withdraw bakery at 0",
+    "refuse permit",
+    "lose notice to registry",
+    "lose notice to fire",
+  ])
+  expect output.contains(" 3 bakery permits refuses slip 3 for permit, since it's withdrawn\n")
+  expect output.ends_with("""
+    bakery: withdrawn
+     reserve by registry
+     inspect by fire
+     cancel by fire
+     release by registry
+
+    The fault on line 8 never struck.
+    """)
+}
+
+test "an offer that brings the news uses up no scripted refusal either" {
+  output = play(["withdraw bakery at 0", "refuse reserve", "lose message until 1"])
+  expect output.contains(" 5 bakery registry refuses slip 1 for reserve, since it's withdrawn\n")
+  expect output.ends_with("bakery: withdrawn\n\nThe fault on line 8 never struck.")
+}
+
+test "a holder that knows tries no alternate, whatever the reason for the refusal" {
+  output = play(["withdraw bakery at 0", "refuse reserve by registry"])
+  expect output.contains(" 1 bakery registry refuses slip 1 for reserve\n")
+  expect output.contains(" 2 bakery desk saves slip 2 [withdrawn]\n")
+}
+
+test "a slip that had already turned back still ends as unwound" {
+  output = play([
+    "refuse inspect",
+    "refuse release times 1",
+    "withdraw bakery at 10",
+    "resume bakery at 20",
+  ])
+  expect output.ends_with("since inspect was refused\n reserve by registry\n release by registry")
+}

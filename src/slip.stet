@@ -18,7 +18,7 @@ pub type Direction = perform | undo
 // One piece of work for one office. `step` is a position in the slip's steps.
 pub data Task { direction: Direction, step: Size, office: OfficeName }
 
-pub type Status = traveling(Task) | waiting_for_person | completed | unwound
+pub type Status = traveling(Task) | waiting_for_person | completed | unwound | withdrawn
 
 pub type Slip {
   pub readonly application: ApplicationName,
@@ -33,6 +33,8 @@ pub type Slip {
   // How many finished steps have been undone, counting back from the last.
   pub readonly undone: Size = 0,
   pub readonly is_undo_refused: Bool = false,
+  // Whether it was turned back by a holder that knew of a withdrawal.
+  pub readonly is_withdrawn: Bool = false,
 }
   claim @undone <= @done_by.size <= @steps.size
   claim @refusals < @serial
@@ -40,10 +42,11 @@ pub type Slip {
   claim if @is_undo_refused { @undone < @done_by.size }
   claim has_irreversible_last(@steps)
 
-  // Unwinding begins only once every office has refused a step, and if all before it can be undone.
-  claim if @undone > 0 or @is_undo_refused {
+  // Unwinding begins only once every office has refused a step, or one has after a withdrawal, and
+  // if all the steps before it can be undone.
+  claim if @undone > 0 or @is_undo_refused or @is_withdrawn {
     @done_by.size < @steps.size
-      and @refusals >= @steps[@done_by.size].offices.size
+      and @refusals >= (if @is_withdrawn { 1 } else { @steps[@done_by.size].offices.size })
       and every i in 0..@done_by.size { @steps[i].undo is not none }
   }
 
@@ -88,15 +91,29 @@ pub fn Slip.status(self) -> Status {
 
   done = @done_by.size
   if done == @steps.size { return :completed }
-  if @steps[done].offices.get(@refusals) is some(office) {
+  if not @is_withdrawn and @steps[done].offices.get(@refusals) is some(office) {
     return :traveling(Task { direction: :perform, step: done, office })
   }
 
-  // Every office has refused the next step.
-  if @undone == done { return :unwound }
+  // No office is left to ask for the next step.
+  if @undone == done {
+    return if @is_withdrawn { :withdrawn } else { :unwound }
+  }
+
   last = done - @undone - 1
   if @steps[last].undo is none or @is_undo_refused { return :waiting_for_person }
   :traveling(Task { direction: :undo, step: last, office: @done_by[last] })
+}
+
+// Whether the slip is completed, or an irreversible step has been done. Those come last.
+pub fn Slip.is_too_late_to_withdraw(self) -> Bool {
+  done = @done_by.size
+  done == @steps.size or (done > 0 and @steps[done - 1].undo is none)
+}
+
+// Whether the slip is on its way to a step that a withdrawal would stop.
+pub fn Slip.can_be_stopped(self) -> Bool {
+  @status() is :traveling(Task { direction: :perform, .. }) and not @is_too_late_to_withdraw()
 }
 
 // The name of the step, or of what undoes it.
@@ -124,10 +141,15 @@ pub fn Slip.after_acceptance(self) -> Slip {
 }
 
 // The slip once its holder has heard that the office that was asked refuses.
-pub fn Slip.after_refusal(self) -> Slip {
+pub fn Slip.after_refusal(self, knows_of_withdrawal: Bool) -> Slip {
   :traveling(task) = @status() else panic("only a traveling slip can be refused")
   match task.direction {
-    :perform => Slip { ..self, serial: @serial + 1, refusals: @refusals + 1 }
+    :perform => Slip {
+      ..self,
+      serial: @serial + 1,
+      refusals: @refusals + 1,
+      is_withdrawn: knows_of_withdrawal and @can_be_stopped(),
+    }
     :undo => Slip { ..self, serial: @serial + 1, is_undo_refused: true }
   }
 }

@@ -1,13 +1,14 @@
 import ./samples { inspect, perform, permit, publish, reserve, undo }
 
-type Change = accept | refuse | resume
+type Change = accept | refuse | refuse_knowing | resume
 
 fn status_after(changes: [Change]) -> Status {
   var slip = Slip("bakery", [reserve(), inspect(), permit(), publish()], "desk")
   for change in changes {
     slip = match change {
       :accept => slip.after_acceptance()
-      :refuse => slip.after_refusal()
+      :refuse => slip.after_refusal(knows_of_withdrawal: false)
+      :refuse_knowing => slip.after_refusal(knows_of_withdrawal: true)
       :resume => slip.after_resuming()
     }
   }
@@ -47,4 +48,19 @@ test "after an irreversible step, a slip tries the alternates and then waits for
   expect status_after(refused) == :traveling(perform(3, "annex"))
   expect status_after(refused + [:refuse]) == :waiting_for_person
   expect status_after(refused + [:refuse, :resume]) == :traveling(perform(3, "gazette"))
+}
+
+test "a holder that knows of a withdrawal tries no alternate, and turns the slip back" {
+  expect status_after([:refuse_knowing]) == :withdrawn
+  expect status_after([:refuse, :refuse_knowing]) == :withdrawn
+  expect status_after([:accept, :refuse_knowing]) == :traveling(undo(0, "registry"))
+  expect status_after([:accept, :refuse_knowing, :refuse]) == :waiting_for_person
+  expect status_after([:accept, :refuse_knowing, :refuse, :resume, :accept]) == :withdrawn
+}
+
+test "a withdrawal changes nothing once a slip has turned back, or can't" {
+  expect status_after([:accept, :refuse, :refuse_knowing, :resume, :accept]) == :unwound
+  refused: List<Change> = [:accept, :accept, :accept, :refuse_knowing]
+  expect status_after(refused) == :traveling(perform(3, "annex"))
+  expect status_after(refused + [:refuse_knowing]) == :waiting_for_person
 }

@@ -39,6 +39,8 @@ fn reaction_about_slip(message: Message, event: Event) -> Text {
       }
     }
     (:offer(slip), :refused(task)) => "refuses slip {serial} for {slip.action(task)}"
+    (:offer(slip), :refused_as_withdrawn(task)) =>
+      "refuses slip {serial} for {slip.action(task)}, since it's withdrawn"
     (_, :answered_again(verdict)) => "has already {verdict.name} slip {serial}, and says so again"
     (_, :dropped_copy) => "hears that {message.from} accepted slip {serial}, and drops its copy"
     (_, :heard_refusal(_)) => "hears that {message.from} refused slip {serial}"
@@ -79,6 +81,7 @@ pub fn saving(slip: Slip) -> Text {
   contents = match slip.status() {
     :completed => "completed"
     :unwound => "unwound"
+    :withdrawn => "withdrawn"
     :traveling(task) => route(slip, task.direction)
     :waiting_for_person =>
       "waiting for a person; " + route(slip, if slip.is_undo_refused { :undo } else { :perform })
@@ -113,6 +116,7 @@ fn ending(slip: Slip) -> Text {
   match slip.status() {
     :completed => "completed"
     :unwound => "unwound, since {refused_work(slip)} was refused"
+    :withdrawn => "withdrawn"
     :waiting_for_person =>
       "waiting for a person at {slip.holder}, since {refused_work(slip)} was refused"
     :traveling(task) =>
