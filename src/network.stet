@@ -21,6 +21,8 @@ type Mail { in_flight: Map<MessageId, Message> = Map(), next_id: MessageId = 0 }
 pub type Network {
   pub readonly offices: Map<OfficeName, Office>,
   pub readonly journeys: Map<ApplicationName, Journey> = Map(),
+  // The office at which the onlooker saw each withdrawal taken in.
+  pub readonly withdrawn_at: Map<ApplicationName, OfficeName> = Map(),
   directory: Set<OfficeName>,  // the offices' names, in the order in which they were declared
   mail: Mail = Mail {},
 }
@@ -201,6 +203,7 @@ pub fn Network.resume(edit self, application: Str, office: Str) -> Outcome? {
 // Returns none if that office has nothing to withdraw.
 pub fn Network.withdraw(edit self, application: Str, office: Str) -> Outcome? {
   reaction = try @offices[office].withdraw(application, @directory)
+  @withdrawn_at[application] = office
   Outcome { event: reaction.event, sent: @mail.post_all(reaction.messages) }
 }
 

@@ -268,6 +268,13 @@ fn Simulation.summary(self, script: Script) -> Text {
   }
 
   var remarks = ""
+  for application in script.applications {
+    if @network.withdrawn_at.has(application)
+        and @network.journeys[application].slip.is_too_late_to_withdraw() {
+      remarks.add("The withdrawal of {application} came too late.\n")
+    }
+  }
+
   for office in script.offices {
     if @outages.is_down_for_good(office) { remarks.add("The office {office} is down for good.\n") }
   }

@@ -456,3 +456,35 @@ test "a slip that had already turned back still ends as unwound" {
   ])
   expect output.ends_with("since inspect was refused\n reserve by registry\n release by registry")
 }
+
+test "after the permit, a withdrawn application still waits for a person and goes on" {
+  lines: List<Str> = ["refuse publish times 1", "withdraw bakery at 10"]
+  too_late = "\n\nThe withdrawal of bakery came too late."
+  expect play(lines).contains("bakery: waiting for a person") and play(lines).ends_with(too_late)
+  expect play(lines + ["resume bakery at 20"]).ends_with(completed + too_late)
+}
+
+test "late withdrawals are the first remarks, in the order of the submit lines" {
+  output = play([
+    "submit dairy to desk at 9 for reserve",
+    "submit cafe to desk for reserve",
+    "withdraw bakery at 60",
+    "withdraw cafe at 40",
+    "withdraw dairy at 50",
+    "crash annex at 0 down forever",
+    "lose refusal",
+  ])
+  expect output.ends_with("""
+
+    The withdrawal of bakery came too late.
+    The withdrawal of dairy came too late.
+    The withdrawal of cafe came too late.
+    The office annex is down for good.
+    The fault on line 13 never struck.
+    """)
+}
+
+test "a withdrawal that was never taken in isn't called late" {
+  output = play(["crash desk at 10 down forever", "withdraw bakery at 20"])
+  expect output.ends_with("{completed}\n\nThe office desk is down for good.")
+}
