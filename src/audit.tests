@@ -13,10 +13,14 @@ type Audit {
   refused: Set<Text> = Set(),   // "OFFICE SERIAL"
   is_unwinding: Bool = false,
   can_go_back: Bool = true,
+  knowing: List<Text> = [],   // the offices that know of a withdrawal, in the order they learned
+  notified: List<Text> = [],  // those that have been sent a notice, in order
+  is_offering_step: Bool = false,
+  is_withdrawn: Bool = false,  // whether a holder that knew has had to turn the slip back
 }
 
 // `summary` is the application's part of the summary, without its name.
-pub fn audit(output: Str, application: Application, steps: [Step], summary: Str) {
+pub fn audit(output: Str, offices: [Text], application: Application, steps: [Step], summary: Str) {
   var seen = Audit { steps }
   for line in output.lines() {
     words = line.words().list()
@@ -25,7 +29,11 @@ pub fn audit(output: Str, application: Application, steps: [Step], summary: Str)
 
   (ending, work) = summary.cut('\n')
   expect work == seen.work
-  seen.check_ending(ending, application.desk, offices_down_at_end(output))
+  gone = offices_down_at_end(output)
+  seen.check_ending(ending, application.desk, gone)
+  seen.check_news(offices, application.desk, gone)
+  expect output.contains("The withdrawal of {application.name} came too late.")
+    == (not seen.knowing.is_empty() and (ending == "completed" or not seen.can_go_back))
 }
 
 // Also expects that no office does anything while it's down.
@@ -48,23 +56,41 @@ fn offices_down_at_end(output: Str) -> Set<Text> {
 fn Audit.read(edit self, words: [Str]) {
   match words {
     [office, "saves", ..] => @holder = office
+    [office, "takes", "in", "the", "withdrawal"] => {
+      expect @holder is not none and @knowing.is_empty()
+      @knowing.push(office)
+    }
+    [office, "learns", "of", "the", "withdrawal", "from", sender] => {
+      expect @knows(sender) and not @knows(office)
+      @knowing.push(office)
+    }
+    [_, "sends", "a", "notice", "to", office] => @notified.push(office)
+    [office, "answers", "the", "notice", ..] | [_, "hears", "that", office, "has", ..] =>
+      expect @knows(office)
+    [office, "refuses", "slip", serial, "for", action, "since", "it's", "withdrawn"] => {
+      expect @must_stop(office) and not action.starts_with("un")
+      @refused.add("{office} {serial}")
+    }
     [office, "refuses", "slip", serial, "for", action] => {
+      expect not @must_stop(office) or action.starts_with("un")
       @refusals.add("{action} by {office}")
       @refused.add("{office} {serial}")
     }
     [sender, "offers", "slip", _, "to", recipient, "for", action] => {
       expect @holder == sender
+      @is_offering_step = not action.starts_with("un")
       step = @steps.first_where(step => step.name == action) else {
-        expect @is_next_step_refused()
+        expect @has_halted()
         return
       }
 
+      expect not @is_withdrawn
       office = if recipient == "itself" { sender } else { recipient }
       choice = step.offices.find_where(name => name == office) else panic("not its office")
       expect step.offices[..choice].all(earlier => @refusals.has("{action} by {earlier}"))
     }
     [office, "accepts", "slip", serial, "and", "does", name] => {
-      expect not @is_unwinding and not @done.has(name)
+      expect not @is_unwinding and not @done.has(name) and not @must_stop(office)
       expect @next_step() is some(step) and step.name == name
       if @steps.any(step => step.name == name and not step.is_reversible) {
         expect @steps.all(step => @done.has(step.name) or not step.is_reversible)
@@ -82,8 +108,10 @@ fn Audit.read(edit self, words: [Str]) {
       @accepted.add("{office} {serial},")
       @work.add("  {undo} by {office}\n")
     }
-    [sender, "hears", "that", office, "refused", "slip", serial] =>
+    [sender, "hears", "that", office, "refused", "slip", serial] => {
       expect @holder == sender and @refused.has("{office} {serial}")
+      if @is_offering_step and @must_stop(sender) { @is_withdrawn = true }
+    }
     [_, "hears", "that", office, "accepted", "slip", serial, "and", "drops", ..] =>
       expect @accepted.has("{office} {serial}")
     // A slip that can go back was waiting for an undo, and its step stays refused.
@@ -94,6 +122,10 @@ fn Audit.read(edit self, words: [Str]) {
     else => {}
   }
 }
+
+fn Audit.knows(self, office: Str) -> Bool { @knowing.any(name => name == office) }
+fn Audit.must_stop(self, office: Str) -> Bool { @knows(office) and @can_go_back }
+fn Audit.has_halted(self) -> Bool { @is_withdrawn or @is_next_step_refused() }
 
 fn Audit.next_step(self) -> Step? {
   left = @steps.filter(step => not @done.has(step.name))
@@ -116,9 +148,23 @@ fn Audit.check_ending(self, ending: Str, desk: Str, gone: Set<Text>) {
   } else if ending.strip_prefix("stuck at {holder}, on its way to ") is some(errand) {
     expect gone.has(holder) or gone.has(errand.cut(' ').0)
   } else if @standing.last() is some(last) {
-    expect ending.starts_with("waiting for a person at {holder},") and @is_next_step_refused()
+    expect ending.starts_with("waiting for a person at {holder},") and @has_halted()
     expect not @can_go_back or @refusals.has("un{last}")
+  } else if @is_withdrawn {
+    expect ending == "withdrawn"
   } else {
     expect ending.starts_with("unwound") and @is_next_step_refused()
   }
+}
+
+// Each listed office is sent a notice, and learns unless it or the desk is down for good.
+fn Audit.check_news(self, offices: [Text], desk: Str, gone: Set<Text>) {
+  first = @knowing.first() else {
+    expect @notified.is_empty()
+    return
+  }
+
+  listed = offices.filter(office => @steps.any(step => step.offices.has(office)))
+  expect first == desk and @notified == listed.filter(office => office != desk)
+  expect gone.has(desk) or listed.all(office => @knows(office) or gone.has(office))
 }

@@ -1,16 +1,17 @@
-// Follows a trace line by line, and expects each offer to be sent and repeated when NOTES.md says.
+// Follows a trace line by line, and expects each offer and notice to be sent and repeated on time.
 import ./timekeeper { number }
 
-// An offer that its sender hasn't heard the answer to.
-data Offer {
-  serial: Text,
+// An offer or a notice that its sender hasn't heard the answer to.
+data Request {
+  serial: Text,   // empty for a notice
   due: Int?,      // the last tick for its next sending, unless its sender is down
   wait: Int = 4,  // for the answer to that sending
   is_in_backlog: Bool = false,
   is_endless: Bool = false,  // whether the trace has stopped showing it
 }
 
-data Sender { offers: Map<Text, Offer> = Map(), last_turn: Int = -1 }
+// An offer is filed under its application, and a notice under "APPLICATION OFFICE".
+data Sender { requests: Map<Text, Request> = Map(), last_turn: Int = -1 }
 
 pub fn check(output: Str) {
   var senders = Map<Text, Sender>()
@@ -27,53 +28,71 @@ pub fn check(output: Str) {
     }
   }
 
-  // Every other offer was answered, and every other copy of a traveling slip was dropped.
+  // Every other request was answered, and every other copy of a traveling slip was dropped.
   for _, sender in senders {
-    expect sender.offers.all((_, offer) => offer.is_endless or offer.due is none)
+    expect sender.requests.all((_, request) => request.is_endless or request.due is none)
   }
 }
 
-fn Offer.is_overdue(self, now: Int) -> Bool { not @is_endless and @due is some(due) and due < now }
+fn Request.is_overdue(self, now: Int) -> Bool {
+  not @is_endless and @due is some(due) and due < now
+}
 
 fn Sender.crash(edit self, now: Int) {
-  for _, edit offer in @offers {
-    expect not offer.is_overdue(now)
-    offer.due = none
+  for _, edit request in @requests {
+    expect not request.is_overdue(now)
+    request.due = none
   }
 }
 
-// The backlog may go out in any order, at one offer a tick.
+// The backlog may go out in any order, at one request a tick.
 fn Sender.restart(edit self, now: Int) {
-  due = now + @offers.size - 1
-  for _, edit offer in @offers { offer = Offer { ..offer, due, wait: 4, is_in_backlog: true } }
+  due = now + @requests.size - 1
+  for _, edit request in @requests {
+    request = Request { ..request, due, wait: 4, is_in_backlog: true }
+  }
 }
 
 fn Sender.read(edit self, now: Int, application: Str, words: [Str]) {
-  if @offers.get(application) is some(offer) { expect not offer.is_overdue(now) }
+  if @requests.get(application) is some(offer) { expect not offer.is_overdue(now) }
   match words {
-    ["saves", _, _, "[completed]" | "[unwound]" | "[waiting", ..] | ["hears", ..] =>
-      @offers.swap_remove(application)
-    ["saves", "slip", serial, ..] => @offers[application] = Offer { serial, due: now }
+    ["hears", "that", to, "has", "the", "notice"] => {
+      notice = @requests.swap_remove("{application} {to}") else panic("no notice was unanswered")
+      expect not notice.is_overdue(now)
+    }
+    ["saves", _, _, "[completed]" | "[unwound]" | "[withdrawn]" | "[waiting", ..] | ["hears", ..] =>
+      @requests.swap_remove(application)
+    ["saves", "slip", serial, ..] => @requests[application] = Request { serial, due: now }
     ["offers", "slip", serial, ..]
       | ["has", "no", "answer,", "and", "offers", "slip", serial, ..] =>
         @send(now, application, serial)
     ["keeps", "offering", "slip", serial, ..] => {
       @send(now, application, serial)
-      @offers[application].is_endless = true
+      @requests[application].is_endless = true
+    }
+    ["sends", "a", "notice", "to", to] => @requests["{application} {to}"] = Request {
+      serial: "",
+      due: now + 4,
+      wait: 8,
+    }
+    ["has", "no", "receipt,", .., to, "again"] => @send(now, "{application} {to}", "")
+    ["keeps", "sending", "a", "notice", "to", to, ..] => {
+      @send(now, "{application} {to}", "")
+      @requests["{application} {to}"].is_endless = true
     }
     else => {}
   }
 }
 
-fn Sender.send(edit self, now: Int, application: Str, serial: Str) {
-  offer = @offers[application]
-  expect offer.serial == serial and not offer.is_endless
-  if offer.is_in_backlog {
+fn Sender.send(edit self, now: Int, key: Str, serial: Str) {
+  request = @requests[key]
+  expect request.serial == serial and not request.is_endless
+  if request.is_in_backlog {
     expect now > @last_turn
     @last_turn = now
   } else {
-    expect offer.due == now
+    expect request.due == now
   }
 
-  @offers[application] = Offer { serial, due: now + offer.wait, wait: min(2 * offer.wait, 64) }
+  @requests[key] = Request { serial, due: now + request.wait, wait: min(2 * request.wait, 64) }
 }

@@ -10,6 +10,7 @@ import ./timekeeper
 const offices: List<Text> = ["north", "south", "east", "west"]
 const application_names: List<Text> = ["bakery", "cafe", "dairy"]
 const kinds: List<Text> = ["offer", "acceptance", "refusal", "message"]
+const withdrawal_kinds: List<Text> = ["notice", "receipt", "notice", "message"]
 
 // A round is far longer than all the mishaps of a script can hold a slip up.
 const round_ticks = 100_000
@@ -74,11 +75,11 @@ fn draw_refusals(edit rng: random.Rng, steps: [Step]) -> (List<Refusal>, Text) {
 }
 
 // Faults of every kind except refusals and permanent crashes.
-fn draw_mishaps(edit rng: random.Rng) -> Text {
+fn draw_mishaps(edit rng: random.Rng, targets: [Text] = kinds) -> Text {
   var text = ""
   for _ in 0..rng.below(20) {
     office = offices[rng.below(4)]
-    kind = kinds[rng.below(4)]
+    kind = targets[rng.below(4)]
     ticks = 1 + rng.below(30)
     filter = "since {rng.below(30)} times {1 + rng.below(4)}"
     text.add(match rng.below(6) {
@@ -89,6 +90,18 @@ fn draw_mishaps(edit rng: random.Rng) -> Text {
       4 => "crash {office} after {kind} down {ticks} {filter}\n"
       else => "crash {office} at {rng.below(30)} down {ticks}\n"
     })
+  }
+
+  text
+}
+
+// Withdrawals that may come before the submission, while the slip travels or after it has ended.
+fn draw_withdrawals(edit rng: random.Rng) -> Text {
+  var text = draw_mishaps(edit rng, withdrawal_kinds)
+  for name in application_names {
+    for _ in 0..rng.below(4) {
+      text.add("withdraw {name} at {rng.below([8, 30, 200][rng.below(3)])}\n")
+    }
   }
 
   text
@@ -141,16 +154,17 @@ test "an office that's down for good stops just the slips that need it" (seed: u
 }
 
 // Returns the output.
-fn audit_chaos(edit rng: random.Rng, seed: Int, more_lines: Str) -> Text {
+fn audit_chaos(edit rng: random.Rng, seed: Int, more_lines: Str, has_withdrawals: Bool) -> Text {
   town = draw_town(edit rng)
   var text = "{more_lines}{town.lines}chaos {rng.below(40)} percent until 1000\n"
+  if has_withdrawals { text.add(draw_withdrawals(edit rng)) }
   for name in application_names {
     for _ in 0..3 { text.add("resume {name} at {rng.below(1200)}\n") }
   }
 
   output = play(text, seed)
   for application in town.applications {
-    audit(output, application, town.steps, summary_of(output, application.name))
+    audit(output, offices, application, town.steps, summary_of(output, application.name))
   }
 
   output
@@ -158,7 +172,8 @@ fn audit_chaos(edit rng: random.Rng, seed: Int, more_lines: Str) -> Text {
 
 test "every trace of chaos keeps the rules, and every slip comes to rest" (seed: u32) {
   var rng = random.new(seed)
-  expect not audit_chaos(edit rng, seed, "").contains("down for good")
+  expect not audit_chaos(edit rng, seed, "", has_withdrawals: each(false, true))
+    .contains("down for good")
 }
 
 test "an office can go down for good at any moment, and the rules still hold" (seed: u32) {
@@ -173,7 +188,7 @@ test "an office can go down for good at any moment, and the rules still hold" (s
     })
   }
 
-  _ = audit_chaos(edit rng, seed, crashes)
+  _ = audit_chaos(edit rng, seed, crashes, has_withdrawals: each(false, true))
 }
 
 // Everything happens within a few ticks, so outages overlap, and end as people and messages arrive.
@@ -185,5 +200,6 @@ test "a crowd of short outages keeps time" (seed: u32) {
     lines.add("resume {application_names[rng.below(3)]} at {rng.below(60)}\n")
   }
 
+  if each(false, true) { lines.add(draw_withdrawals(edit rng)) }
   _ = play("{lines}{draw_mishaps(edit rng)}chaos {rng.below(30)} percent until 60", seed)
 }

@@ -36,6 +36,7 @@ fn Timekeeper.watch_outages(edit self, now: Int, words: [Str]) {
     [office, "restarts"] => expect @ends.swap_remove(office) == now
     [_, office, "is", "down,", ..] => expect @is_down(office, now)
     [_, "!!", _, _, _, _, _, "from", _, "to", office, "finds", ..] => expect @is_down(office, now)
+    [_, "!!", _, _, "from", _, "to", office, "finds", ..] => expect @is_down(office, now)
     else => {}
   }
 }
@@ -52,7 +53,8 @@ fn Timekeeper.watch_doors(edit self, words: [Str]) {
       @last_in = words[0]
       @coming_in.pop_front()
     } else {
-      expect words[0] == @last_in and words is [_, _, "saves" | "offers", ..] | [_, "!!", ..]
+      expect words[0] == @last_in
+        and words is [_, _, "saves" | "offers" | "sends", ..] | [_, "!!", ..]
     }
   }
 
