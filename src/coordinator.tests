@@ -8,7 +8,13 @@ pub data Refusal { action: Text, office: Text, times: Int? }
 
 // Time passes in rounds, each long enough for a slip to go as far as it can. An application is
 // handed in during round 0, and a person comes to resume it at the start of some later rounds.
-pub data Application { name: Text, desk: Text, resumes: List<Int> }
+pub data Application {
+  name: Text,
+  desk: Text,
+  resumes: List<Int>,
+  // An office that stays shut until after the application has been withdrawn.
+  withdrawn_before: Text? = none,
+}
 
 // The offices that go down for good, each at the very start of a round.
 pub type Closings = Map<Text, Int>
@@ -42,10 +48,19 @@ fn Coordinator.carry_out(edit self, steps: [Step]) -> Text {
   var done = List<(Step, Text)>()
   for step in steps.filter(step => step.is_reversible)
       + steps.filter(step => not step.is_reversible) {
-    while not @ask_in_turn(step) {
-      if done.all(((earlier, _)) => earlier.is_reversible) {
+    can_go_back = done.all(((earlier, _)) => earlier.is_reversible)
+
+    // A withdrawal stops the step at the office that was shut, unless it's too late.
+    stop = if can_go_back {
+      step.offices.find_where(office => office == @application.withdrawn_before)
+    } else {
+      none
+    }
+
+    while not @ask_in_turn(step.name, step.offices[..stop else step.offices.size]) {
+      if can_go_back {
         @unwind(done)
-        return "unwound, since {step.name} was refused"
+        return if stop is none { "unwound, since {step.name} was refused" } else { "withdrawn" }
       }
 
       @wait_for_person(step.name)
@@ -63,10 +78,10 @@ fn Coordinator.unwind(edit self, done: [(Step, Text)]) {
   }
 }
 
-// Returns whether any of the step's offices did it.
-fn Coordinator.ask_in_turn(edit self, step: Step) -> Bool {
-  for office in step.offices {
-    if @ask(step.name, office) { return true }
+// Returns whether any of the offices did the step.
+fn Coordinator.ask_in_turn(edit self, step: Str, offices: [Text]) -> Bool {
+  for office in offices {
+    if @ask(step, office) { return true }
   }
 
   false

@@ -16,6 +16,9 @@ const withdrawal_kinds: List<Text> = ["notice", "receipt", "notice", "message"]
 const round_ticks = 100_000
 const last_round = 4
 
+// Long enough for a slip to go as far as it can, and short enough that its repeats are few.
+const hold_up_ticks = 5_000
+
 // All the applications need the same steps, so they're in the same offices at the same time.
 data Town { steps: List<Step>, applications: List<Application>, lines: Text }
 
@@ -151,6 +154,27 @@ test "an office that's down for good stops just the slips that need it" (seed: u
   var closings: Closings = Map()
   for office in rng.sample(offices, 1 + rng.below(2)) { closings[office] = rng.below(last_round) }
   compare_with_coordinator(edit rng, closings)
+}
+
+// The office opens partway through round 0, so a slip that needs it is held up until it's
+// withdrawn.
+test "a withdrawal stops a slip where a coordinator would have stopped it" (seed: u32) {
+  var rng = random.new(seed), town = draw_town(edit rng)
+  (refusals, refusal_lines) = draw_refusals(edit rng, town.steps)
+  shut = offices[rng.below(4)]
+  var lines = "crash {shut} at 0 down {2 * hold_up_ticks}\n{town.lines}{refusal_lines}"
+  for edit application in town.applications {
+    if application.desk != shut and rng.chance(0.8) {
+      application.withdrawn_before = shut
+      lines.add("withdraw {application.name} at {hold_up_ticks}\n")
+    }
+  }
+
+  output = play(lines + draw_mishaps(edit rng) + draw_mishaps(edit rng, withdrawal_kinds), 0)
+  for application in town.applications {
+    expect summary_of(output, application.name)
+      == coordinator.summary(application, town.steps, refusals, Map())
+  }
 }
 
 // Returns the output.

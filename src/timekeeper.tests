@@ -22,7 +22,9 @@ pub fn check(output: Str) {
   expect seen.at_door.all((office, _) => output.contains("The office {office} is down for good."))
 }
 
-pub fn number(word: Str) -> Int { word.to_int() else panic("expected a number") }
+pub fn number(word: Str) -> Int {
+  word.replace(",", "").to_int() else panic("expected a number")
+}
 
 // An office is down from its crash up to the tick of its restart, and is up for all of that tick.
 fn Timekeeper.watch_outages(edit self, now: Int, words: [Str]) {
