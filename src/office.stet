@@ -64,8 +64,8 @@ pub type Office {
   pub readonly answers: Map<OfferId, Verdict> = Map(),
   // The requests to go through after a restart. One that's been answered is dropped on its turn.
   pub readonly outbox: Deque<Request> = Deque(),
-  // The steps of each application that was handed in here, which outlast the office's copy.
-  pub readonly taken_in: Map<ApplicationName, List<Step>> = Map(),
+  // For each application that was handed in here, the offices that its steps list.
+  pub readonly taken_in: Map<ApplicationName, List<OfficeName>> = Map(),
   // The applications that the office knows to be withdrawn. It never forgets one.
   pub readonly withdrawals: Set<ApplicationName> = Set(),
   // The notices that it has sent, and has no receipt for.
@@ -146,7 +146,7 @@ fn Office.keep(edit self, slip: Slip) -> List<Message> {
 
 pub fn Office.take_in(edit self, application: Str, steps: [Step]) -> Reaction {
   slip = Slip(application, steps, @name)
-  @taken_in[application] = slip.steps
+  @taken_in[application] = slip.steps.flat_map(step => step.offices)
   Reaction { messages: @keep(slip), event: :took_in(slip) }
 }
 
@@ -272,8 +272,7 @@ pub fn Office.resume(edit self, application: Str) -> Reaction? {
 // out in the order of `directory`, which names all the offices.
 pub fn Office.withdraw(edit self, application: Str, directory: Set<OfficeName>) -> Reaction? {
   if @withdrawals.has(application) { return none }
-  steps = try @taken_in.get(application)
-  recipients = listed_offices(steps, directory)
+  recipients = in_order(try @taken_in.get(application), directory)
   @withdrawals.add(application)
   var messages = List<Message>()
   for to in recipients {
@@ -287,9 +286,7 @@ pub fn Office.withdraw(edit self, application: Str, directory: Set<OfficeName>) 
   Reaction { event: :took_withdrawal, messages }
 }
 
-// Each office that any of the steps lists, once, in the directory's order.
-fn listed_offices(steps: [Step], directory: Set<OfficeName>) -> List<OfficeName> {
-  var listed = Set<OfficeName>()
-  for step in steps { listed.extend(step.offices) }
-  listed.keys().sorted_by(name => directory.position(name) else panic("a step lists real offices"))
+// Each of the offices once, in the directory's order.
+fn in_order(names: [OfficeName], directory: Set<OfficeName>) -> List<OfficeName> {
+  Set.of(names).keys().sorted_by(name => directory.position(name) else panic("no such office"))
 }
