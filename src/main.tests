@@ -68,6 +68,7 @@ table ending_of(example: Str) -> Str {
   "unwind.txt"    => "  cancel-inspection by fire\n  release-name by registry\n"
   "person.txt"    => "  41  bakery  registry  saves slip 7 [completed]\n"
   "silence.txt"   => "bakery: stuck at registry"
+  "withdraw.txt"  => "  release-name by registry\n\nThe withdrawal of cafe came too late.\n"
   else            => "\nkiosk: "
 }
 

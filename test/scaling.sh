@@ -49,3 +49,10 @@ play completed "$trickle" 'step stepN by desk irreversible' 'refuse stepN'
 play completed "$rush" 'duplicate message after N'
 play completed "$trickle" 'delay offer by 1 until T'
 play completed "$trickle" 'lose offer since T'
+
+# Every application is withdrawn: on a bad day, among many offices, and with a backlog of notices.
+withdrawals='withdraw shopN at 0'
+play withdrawn "$rush" "$withdrawals" 'lose offer until 1'
+play 'completed|withdrawn' "$rush" "$withdrawals" 'chaos 5 percent until 1000000'
+play completed 'offices branchN' "$trickle" 'withdraw shopN at T'
+play completed 'crash annex at 0 down forever' "$rush" "$withdrawals" 'crash desk at T down 2'
