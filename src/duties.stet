@@ -2,11 +2,17 @@
 // and only the proof uses them. As claims of the methods, they'd swamp the proof of a delivery.
 part of office
 
+spec fn sends(reaction: Reaction, from: OfficeName, to: OfficeName, body: Body) -> Bool {
+  any message in reaction.messages {
+    message.from == from and message.to == to and message.body == body
+  }
+}
+
 // If the office has saved a slip that has somewhere to go, it sends the offer.
 spec fn passes_on(reaction: Reaction) -> Bool {
   if reaction.event is :took_in(slip) | :accepted(_, slip) | :heard_refusal(slip) | :resumed(slip)
       and slip.status() is :traveling(task) {
-    reaction.messages.has(Message { from: slip.holder, to: task.office, body: :offer(slip) })
+    sends(reaction, slip.holder, task.office, :offer(slip))
   } else {
     true
   }
@@ -18,27 +24,36 @@ pub fn a_new_slip_is_offered(edit office: Office, application: Str, steps: [Step
   office.take_in(application, steps)
 }
 
-pub fn an_offer_is_always_answered(edit office: Office, slip: Slip, verdict: Verdict) -> Reaction {
-  require slip.status() is :traveling(task) and task.office == office.name
+pub fn an_offer_is_always_answered(
+  edit office: Office,
+  message: Message,
+  verdict: Verdict,
+) -> Reaction {
+  require message.body is :offer(offered)
+    and offered.status() is :traveling(task)
+    and task.office == office.name
   claim passes_on(result)
-  claim if slip.holder != office.name {
-    office.answers.get(offer_id(slip)) is some(saved) and result.messages.has(Message {
-      from: office.name,
-      to: slip.holder,
-      body: :answer(offer_id(slip), saved),
-    })
+  claim if message.body is :offer(slip) and slip.holder != office.name {
+    office.answers.get(offer_id(slip)) is some(saved)
+      and sends(result, office.name, slip.holder, :answer(offer_id(slip), saved))
   }
 
-  office.receive_offer(slip, verdict)
+  office.receive(message, verdict)
 }
 
-pub fn an_accepted_copy_is_dropped(edit office: Office, id: OfferId, verdict: Verdict) -> Reaction {
+pub fn an_accepted_copy_is_dropped(
+  edit office: Office,
+  message: Message,
+  verdict: Verdict,
+) -> Reaction {
+  require message.body is :answer(_, _)
   claim passes_on(result)
-  claim if verdict is :accepted and office.copies.get(id.application) is some(kept) {
+  claim if message.body is :answer(id, :accepted)
+      and office.copies.get(id.application) is some(kept) {
     kept.serial != id.serial
   }
 
-  office.receive_answer(id, verdict)
+  office.receive(message, verdict)
 }
 
 // A refused undo is asked for again, and a refused step goes back to its first office.

@@ -65,7 +65,7 @@ pub proof fn an_irreversible_step_is_final(network: Network, application: Text, 
     | :completed
 }
 
-// "Completed" means that every step stands, and "unwound" that none does.
+// "Completed" means that every step stands, and "unwound" or "withdrawn" that none does.
 pub proof fn an_ending_is_true(network: Network, application: Text, step: Size) {
   require network.journeys.has(application)
 
@@ -77,7 +77,7 @@ pub proof fn an_ending_is_true(network: Network, application: Text, step: Size) 
   spec stands =
     has_done(work, work.size, :perform, step) and not has_done(work, work.size, :undo, step)
   claim if slip.status() is :completed { stands }
-  claim if slip.status() is :unwound { not stands }
+  claim if slip.status() is :unwound | :withdrawn { not stands }
 
   done = slip.done_by.size
   prove if step < done { work[step].step == step }
@@ -105,7 +105,7 @@ pub proof fn an_alternate_follows_refusals(network: Network, application: Text, 
 }
 
 // A slip is unwinding, unwound or waiting only if every office of its next step has saved a
-// refusal, the last one included.
+// refusal, the last one included. After a withdrawal, one refusal is enough.
 pub proof fn only_refusals_halt_a_slip(network: Network, application: Text) {
   require network.journeys.has(application)
 
@@ -113,9 +113,12 @@ pub proof fn only_refusals_halt_a_slip(network: Network, application: Text) {
 
   require slip.status() is :traveling(Task { direction: :undo, .. })
     | :unwound
+    | :withdrawn
     | :waiting_for_person
 
-  claim slip.steps.get(slip.done_by.size) is some(step) and slip.refusals == step.offices.size
+  claim slip.steps.get(slip.done_by.size) is some(step)
+    and if slip.is_withdrawn { slip.refusals > 0 } else { slip.refusals == step.offices.size }
+  claim if slip.status() is :unwound { not slip.is_withdrawn }
   claim any first in 1..slip.serial { was_refused_in_turn(slip, network.offices, first) }
 }
 

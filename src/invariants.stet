@@ -8,6 +8,10 @@ spec fn saved_answer(offices: Offices, name: OfficeName, id: OfferId) -> Verdict
   (try offices.get(name)).answers.get(id)
 }
 
+spec fn knows(offices: Offices, name: Str, application: Str) -> Bool {
+  offices.get(name) is some(office) and office.withdrawals.has(application)
+}
+
 spec fn keeps_answers(before: Offices, after: Offices) -> Bool {
   every name, office in before {
     every id, verdict in office.answers { saved_answer(after, name, id) == verdict }
@@ -111,7 +115,7 @@ spec fn is_genuine(message: Message, offices: Offices, journeys: Journeys) -> Bo
       and (is_newest(slip, journeys)
         or saved_answer(offices, message.to, offer_id(slip)) is not none)
     :answer(id, verdict) => saved_answer(offices, message.from, id) == verdict
-    :notice(_) | :receipt(_) => true
+    :notice(application) | :receipt(application) => journeys.has(application)
   }
 }
 
@@ -141,7 +145,8 @@ spec fn has_real_refusals(slip: Slip, offices: Offices) -> Bool {
 }
 
 spec fn has_turned_back(slip: Slip) -> Bool {
-  slip.is_undo_refused or slip.status() is :traveling(Task { direction: :undo, .. }) | :unwound
+  slip.is_undo_refused
+    or slip.status() is :traveling(Task { direction: :undo, .. }) | :unwound | :withdrawn
 }
 
 // The offices that the slip has passed over refused consecutive offers, from serial `first` on.
@@ -194,9 +199,9 @@ proof fn stays_genuine(
   claim is_genuine(message, after, later)
 }
 
-proof fn one_more_refusal(slip: Slip, knows: Bool, offices: Offices) {
+proof fn one_more_refusal(slip: Slip, has_heard: Bool, offices: Offices) {
   require has_real_refusals(slip, offices)
   require slip.status() is :traveling(task)
     and saved_answer(offices, task.office, offer_id(slip)) == :refused
-  claim if slip.after_refusal(knows) returns next { has_real_refusals(next, offices) }
+  claim if slip.after_refusal(has_heard) returns next { has_real_refusals(next, offices) }
 }

@@ -3,7 +3,7 @@
 // is just the loss of some messages, since an office saves before it sends.
 part invariants, guarantees, progress
 
-import ./office { Event, Message, OfferId, Office, Request, Verdict, offer_id }
+import ./office { Body, Event, Message, OfferId, Office, Request, Verdict, offer_id }
 import ./slip { ApplicationName, Direction, OfficeName, Slip, Step, Task, keeps_submitted_order }
 
 pub type MessageId = Int
@@ -50,6 +50,14 @@ pub type Network {
     if message.body is :offer(slip) { has_real_refusals(slip, @offices) }
   }
 
+  // The office that took an application in knows which offices its steps list.
+  claim every _, office in @offices {
+    every application, names in office.taken_in {
+      @journeys.get(application) is some(journey)
+        and names == journey.slip.steps.flat_map(step => step.offices)
+    }
+  }
+
   // No application is forgotten, has its steps changed, or loses part of its history.
   claim every method { keeps_history(old @journeys, @journeys) }
 
@@ -87,15 +95,14 @@ pub fn Network.deliver(edit self, id: MessageId, verdict: Verdict) -> Outcome {
   // An offer of the newest slip gets an answer. An acceptance moves the slip on at once, and a
   // refusal is sent to the holder, where it moves the slip on.
   claim if arrived.body is :offer(slip) and is_newest(slip, old @journeys) {
-    match saved_answer(old @offices, arrived.to, offer_id(slip)) else verdict {
+    is_stopped = (arrived.has_news or knows(old @offices, arrived.to, slip.application))
+      and slip.can_be_stopped()
+    decision: Verdict = if is_stopped { :refused } else { verdict }
+    match saved_answer(old @offices, arrived.to, offer_id(slip)) else decision {
       :accepted => result.event is :accepted(_, _) and is_past(offer_id(slip), @journeys)
       :refused => result.event is not :accepted(_, _)
         and is_newest(slip, @journeys)
-        and @mail.has_only(result.sent, Message {
-          from: arrived.to,
-          to: slip.holder,
-          body: :answer(offer_id(slip), :refused),
-        })
+        and @mail.has_only(result.sent, arrived.to, slip.holder, :answer(offer_id(slip), :refused))
     }
   }
 
@@ -123,7 +130,7 @@ pub fn Network.deliver(edit self, id: MessageId, verdict: Verdict) -> Outcome {
 
   // Whatever the office saved follows from the newest slip of the message's application.
   spec application = message.application()
-  spec knows = @offices[message.to].withdrawals.has(application)
+  spec has_heard = knows(@offices, message.to, application)
   spec newest = @journeys[application].slip
   prove if reaction.event is :accepted(_, next) | :heard_refusal(next) {
     next.application == application and next.serial == newest.serial + 1
@@ -159,7 +166,7 @@ pub fn Network.deliver(edit self, id: MessageId, verdict: Verdict) -> Outcome {
 
   // Any refusal that a slip counts was saved before this delivery, and still stands.
   prove if reaction.event is :heard_refusal(next) { has_real_refusals(next, old @offices) } by {
-    one_more_refusal(newest, knows, old @offices)
+    one_more_refusal(newest, has_heard, old @offices)
   }
 
   prove if reaction.event is :accepted(_, next) { has_real_refusals(next, old @offices) }
@@ -176,7 +183,7 @@ pub fn Network.deliver(edit self, id: MessageId, verdict: Verdict) -> Outcome {
 
   // Either answer to the newest slip leaves fewer offers to make.
   prove only_gets_nearer(old @journeys, @journeys) by {
-    an_answer_brings_rest_nearer(newest, knows)
+    an_answer_brings_rest_nearer(newest, has_heard)
   }
 
   sent = @mail.post_all(reaction.messages)
@@ -214,7 +221,7 @@ pub fn Network.repeat(edit self, office: Str, request: Request) -> List<MessageI
       and offer == offer_id(journey.slip)
       and office == journey.slip.holder
       and journey.slip.status() is :traveling(task) {
-    @mail.has_only(result, Message { from: office, to: task.office, body: :offer(journey.slip) })
+    @mail.has_only(result, office, task.office, :offer(journey.slip))
   }
 
   @mail.post_all(@offices[office].repeat(request))

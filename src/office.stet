@@ -77,6 +77,7 @@ pub type Office {
   claim every _, slip in @copies {
     if slip.status() is :traveling(_) { @outbox.has(:offer(offer_id(slip))) }
   }
+  claim every id in @notices { @taken_in.has(id.application) and @outbox.has(:notice(id)) }
 
 pub fn offer_id(slip: Slip) -> OfferId {
   OfferId { application: slip.application, serial: slip.serial }
@@ -271,11 +272,19 @@ pub fn Office.resume(edit self, application: Str) -> Reaction? {
 // Returns none if the application wasn't taken in here, or has already been withdrawn. Notices go
 // out in the order of `directory`, which names all the offices.
 pub fn Office.withdraw(edit self, application: Str, directory: Set<OfficeName>) -> Reaction? {
+  claim if result is some(reaction) {
+    every message in reaction.messages { message.body == :notice(application) and message.has_news }
+  }
+
   if @withdrawals.has(application) { return none }
   recipients = in_order(try @taken_in.get(application), directory)
   @withdrawals.add(application)
   var messages = List<Message>()
   for to in recipients {
+    invariant every message in messages {
+      message.body == :notice(application) and message.has_news
+    }
+
     if to == @name { continue }
     id = NoticeId { application, to }
     @notices.add(id)

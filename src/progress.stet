@@ -25,17 +25,21 @@ spec fn only_gets_nearer(before: Journeys, after: Journeys) -> Bool {
   }
 }
 
-// `sent` names just this message, which is in flight.
-spec fn Mail.has_only(self, sent: [MessageId], message: Message) -> Bool {
-  sent.size == 1 and @in_flight.get(sent[0]) == message
+// `sent` names just one message, which is in flight and says this.
+spec fn Mail.has_only(self, sent: [MessageId], from: Str, to: Str, body: Body) -> Bool {
+  sent.size == 1
+    and @in_flight.get(sent[0]) is some(message)
+    and message.from == from
+    and message.to == to
+    and message.body == body
 }
 
-proof fn an_answer_brings_rest_nearer(slip: Slip, knows: Bool) {
+proof fn an_answer_brings_rest_nearer(slip: Slip, has_heard: Bool) {
   claim if slip.status() is :traveling(_) and slip.after_acceptance() returns next {
     offers_left(next) < offers_left(slip)
   }
 
-  claim if slip.status() is :traveling(_) and slip.after_refusal(knows) returns next {
+  claim if slip.status() is :traveling(_) and slip.after_refusal(has_heard) returns next {
     offers_left(next) < offers_left(slip)
   }
 
