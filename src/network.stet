@@ -1,7 +1,7 @@
 // The offices and the messages between them, with no clock. The caller may deliver, lose or
 // duplicate any message, in any order, and chooses each office's verdict. To the network, a crash
 // is just the loss of some messages, since an office saves before it sends.
-part invariants, guarantees, progress
+part invariants, guarantees, progress, news
 
 import ./office { Body, Event, Message, OfferId, Office, Request, Verdict, offer_id }
 import ./slip { ApplicationName, Direction, OfficeName, Slip, Step, Task, keeps_submitted_order }
@@ -57,6 +57,22 @@ pub type Network {
         and names == journey.slip.steps.flat_map(step => step.offices)
     }
   }
+
+  // Every word of a withdrawal is true, and only an applicant can start one.
+  claim every _, office in @offices {
+    every application in office.withdrawals { @withdrawn_at.has(application) }
+  }
+  claim every _, message in @mail.in_flight {
+    if message.has_news { @withdrawn_at.has(message.application()) }
+  }
+  claim every application, journey in @journeys {
+    if journey.slip.is_withdrawn { @withdrawn_at.has(application) }
+  }
+  claim every method except [withdraw] { @withdrawn_at == old @withdrawn_at }
+
+  // No office forgets a withdrawal, or does a step that it should have stopped.
+  claim every method { keeps_news(old @offices, @offices) }
+  claim every method { heeds_withdrawals(old @journeys, @journeys, @offices) }
 
   // No application is forgotten, has its steps changed, or loses part of its history.
   claim every method { keeps_history(old @journeys, @journeys) }
@@ -209,6 +225,8 @@ pub fn Network.resume(edit self, application: Str, office: Str) -> Outcome? {
 
 // Returns none if that office has nothing to withdraw.
 pub fn Network.withdraw(edit self, application: Str, office: Str) -> Outcome? {
+  claim every name, _ in @withdrawn_at { name == application or (old @withdrawn_at).has(name) }
+
   reaction = try @offices[office].withdraw(application, @directory)
   @withdrawn_at[application] = office
   Outcome { event: reaction.event, sent: @mail.post_all(reaction.messages) }
