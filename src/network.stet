@@ -3,7 +3,7 @@
 // is just the loss of some messages, since an office saves before it sends.
 part invariants, guarantees, progress, news
 
-import ./office { Body, Event, Message, OfferId, Office, Request, Verdict, offer_id }
+import ./office { Body, Event, Message, NoticeId, OfferId, Office, Request, Verdict, offer_id }
 import ./slip { ApplicationName, Direction, OfficeName, Slip, Step, Task, keeps_submitted_order }
 
 pub type MessageId = Int
@@ -70,6 +70,15 @@ pub type Network {
   }
   claim every method except [withdraw] { @withdrawn_at == old @withdrawn_at }
 
+  // Each office that a withdrawn application lists either knows, or has a notice that's unanswered.
+  claim every application, desk in @withdrawn_at { is_spreading(application, desk, @offices) }
+  claim every _, message in @mail.in_flight {
+    if message.body is :receipt(application) { knows(@offices, message.from, application) }
+  }
+  claim every _, message in @mail.in_flight {
+    if message.body is :notice(_) { message.has_news }
+  }
+
   // No office forgets a withdrawal, or does a step that it should have stopped.
   claim every method { keeps_news(old @offices, @offices) }
   claim every method { heeds_withdrawals(old @journeys, @journeys, @offices) }
@@ -127,6 +136,8 @@ pub fn Network.deliver(edit self, id: MessageId, verdict: Verdict) -> Outcome {
       and arrived.to == journey.slip.holder {
     is_past(offer, @journeys)
   }
+
+  claim if arrived.has_news { knows(@offices, arrived.to, arrived.application()) }
 
   message = @mail.remove(id)
 
@@ -240,6 +251,13 @@ pub fn Network.repeat(edit self, office: Str, request: Request) -> List<MessageI
       and office == journey.slip.holder
       and journey.slip.status() is :traveling(task) {
     @mail.has_only(result, office, task.office, :offer(journey.slip))
+  }
+
+  // So can an office whose notice has had no receipt.
+  claim if request is :notice(notice)
+      and (old @offices).get(office) is some(sender)
+      and sender.notices.has(notice) {
+    @mail.has_only(result, office, notice.to, :notice(notice.application))
   }
 
   @mail.post_all(@offices[office].repeat(request))

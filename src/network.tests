@@ -94,3 +94,20 @@ test "after any disorder, a few exchanges bring a slip to rest" (
   expect bring_to_rest(edit network, "cafe", verdicts) <= 6
   for _, journey in network.journeys { expect journey.slip.status() is not :traveling(_) }
 }
+
+// The proof of `bring_news` would also hold if it panicked, so this runs it.
+test "after any disorder, the news of a withdrawal can be brought to every listed office" (
+  before: List<Move>,
+  after: List<Move>,
+) {
+  var network = after_disorder(before)
+  expect network.withdraw("cafe", "registry") is not none
+  for move in after { network.play(move) }
+  for step in [reserve(), inspect(), permit()] {
+    for office in step.offices { bring_news(edit network, "cafe", step, office) }
+  }
+
+  expect office_names.filter(name => network.offices[name].withdrawals.has("cafe"))
+    == ["registry", "annex", "fire", "permits"]
+  expect office_names.all(name => not network.offices[name].withdrawals.has("bakery"))
+}

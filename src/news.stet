@@ -20,6 +20,14 @@ spec fn heeds_withdrawals(before: Journeys, after: Journeys, offices: Offices) -
   }
 }
 
+spec fn is_spreading(application: ApplicationName, desk: OfficeName, offices: Offices) -> Bool {
+  offices.get(desk) is some(office)
+    and office.taken_in.get(application) is some(listed)
+    and every to in listed {
+      knows(offices, to, application) or office.notices.has(NoticeId { application, to })
+    }
+}
+
 pub proof fn only_the_applicant_withdraws(network: Network, application: Text) {
   require network.journeys.has(application)
   require network.journeys[application].slip.status() is :withdrawn
@@ -36,4 +44,36 @@ pub proof fn too_late_is_true(network: Network, application: Text) {
 
   claim slip.is_too_late_to_withdraw()
     == (slip.status() is :completed or any task in work { is_irreversible(task, slip.steps) })
+}
+
+// Until a listed office knows, its notice is in the outbox of the office that took the withdrawal.
+pub proof fn no_listed_office_is_left_out(
+  network: Network,
+  application: Text,
+  step: Step,
+  to: Text,
+) {
+  require network.withdrawn_at.has(application)
+  require network.journeys.get(application) is some(journey) and journey.slip.steps.has(step)
+  require step.offices.has(to) and not knows(network.offices, to, application)
+
+  spec notice = NoticeId { application, to }
+  claim network.offices.get(network.withdrawn_at[application]) is some(desk)
+    and desk.notices.has(notice)
+    and desk.outbox.has(:notice(notice))
+}
+
+// What happens when nothing goes wrong: the notice is repeated, and arrives. Then its office knows,
+// whatever was lost before.
+pub fn bring_news(edit network: Network, application: Text, step: Step, to: Text) {
+  require network.withdrawn_at.has(application)
+  require network.journeys.get(application) is some(journey) and journey.slip.steps.has(step)
+  require step.offices.has(to)
+  claim knows(network.offices, to, application)
+
+  if network.offices[to].withdrawals.has(application) { return }
+  proof no_listed_office_is_left_out(network, application, step, to)
+  desk = copy network.withdrawn_at[application]
+  notice = network.repeat(desk, :notice(NoticeId { application, to }))[0]
+  _ = network.deliver(notice, :accepted)
 }

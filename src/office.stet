@@ -78,6 +78,7 @@ pub type Office {
     if slip.status() is :traveling(_) { @outbox.has(:offer(offer_id(slip))) }
   }
   claim every id in @notices { @taken_in.has(id.application) and @outbox.has(:notice(id)) }
+  claim every id in @notices { @withdrawals.has(id.application) }
 
 pub fn offer_id(slip: Slip) -> OfferId {
   OfferId { application: slip.application, serial: slip.serial }
@@ -276,11 +277,22 @@ pub fn Office.withdraw(edit self, application: Str, directory: Set<OfficeName>) 
     every message in reaction.messages { message.body == :notice(application) and message.has_news }
   }
 
+  claim @notices.has_all(old @notices)
+  claim if result is not none {
+    @taken_in.get(application) is some(listed)
+      and every to in listed { to == @name or @notices.has(NoticeId { application, to }) }
+  }
+
   if @withdrawals.has(application) { return none }
   recipients = in_order(try @taken_in.get(application), directory)
   @withdrawals.add(application)
   var messages = List<Message>()
-  for to in recipients {
+  for at, to in recipients {
+    invariant @notices.has_all(old @notices)
+    invariant every told in recipients[..at] {
+      told == @name or @notices.has(NoticeId { application, to: told })
+    }
+
     invariant every message in messages {
       message.body == :notice(application) and message.has_news
     }
@@ -297,5 +309,7 @@ pub fn Office.withdraw(edit self, application: Str, directory: Set<OfficeName>) 
 
 // Each of the offices once, in the directory's order.
 fn in_order(names: [OfficeName], directory: Set<OfficeName>) -> List<OfficeName> {
+  claim every name in names { result.has(name) }
+
   Set.of(names).keys().sorted_by(name => directory.position(name) else panic("no such office"))
 }
