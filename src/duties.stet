@@ -60,6 +60,7 @@ pub fn an_accepted_copy_is_dropped(
 pub fn resuming_asks_again(edit office: Office, application: Str) -> Reaction? {
   claim if result is some(reaction) {
     passes_on(reaction)
+      and tells_news(office, reaction.messages)
       and reaction.event is :resumed(next)
       and (old office).copies.get(application) is some(waiting)
       and next.status() == :traveling(refused_task(waiting))
@@ -76,4 +77,47 @@ spec fn refused_task(slip: Slip) -> Task {
 
   last = done - slip.undone - 1
   Task { direction: :undo, step: last, office: slip.done_by[last] }
+}
+
+// Each message carries the news just if the office knows it.
+spec fn tells_news(office: Office, messages: [Message]) -> Bool {
+  every message in messages {
+    message.has_news == office.withdrawals.has(message.application())
+  }
+}
+
+pub fn a_reply_tells_the_news(edit office: Office, message: Message, verdict: Verdict) -> Reaction {
+  require if message.body is :offer(slip) {
+    slip.status() is :traveling(task) and task.office == office.name
+  }
+
+  claim tells_news(office, result.messages)
+  claim if message.body is :notice(application) {
+    sends(result, office.name, message.from, :receipt(application))
+  }
+
+  office.receive(message, verdict)
+}
+
+pub fn a_repeat_tells_the_news(office: Office, request: Request) -> List<Message> {
+  claim tells_news(office, result)
+
+  office.repeat(request)
+}
+
+// A refused step makes the slip a withdrawn one just if the holder knows, and it isn't too late.
+pub fn a_holder_that_knows_turns_back(
+  edit office: Office,
+  message: Message,
+  verdict: Verdict,
+) -> Reaction {
+  require message.body is :answer(_, :refused)
+  claim if result.event is :heard_refusal(next) {
+    (old office).copies.get(next.application) is some(refused)
+      and next.is_withdrawn
+        == (refused.is_withdrawn
+          or (office.withdrawals.has(next.application) and refused.can_be_stopped()))
+  }
+
+  office.receive(message, verdict)
 }

@@ -165,8 +165,16 @@ pub fn Network.deliver(edit self, id: MessageId, verdict: Verdict) -> Outcome {
 
   prove reaction.event is not :took_in(_) | :resumed(_)
 
+  // Both answers keep the slip's record of the work true.
+  spec work = @journeys[application].work
+  prove if reaction.event is :accepted(task, next) { lists_work(next, work + [task]) }
+  prove if reaction.event is :heard_refusal(next) { lists_work(next, work) }
+
   observe(edit @journeys, reaction.event)
   prove moves_at_most(application, old @journeys, @journeys)
+
+  // The work grows by just what the new slip records.
+  prove every _, journey in @journeys { lists_work(journey.slip, journey.work) }
 
   // The one new answer that there can be is the recipient's, to the offer that was newest.
   prove every name, office in @offices {

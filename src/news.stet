@@ -35,6 +35,14 @@ pub proof fn only_the_applicant_withdraws(network: Network, application: Text) {
   claim network.withdrawn_at.has(application)
 }
 
+pub proof fn a_withdrawn_slip_only_goes_back(slip: Slip) {
+  require slip.is_withdrawn
+
+  claim slip.status() is :traveling(Task { direction: :undo, .. })
+    | :waiting_for_person
+    | :withdrawn
+}
+
 // The summary calls a withdrawal late just if every step was done, or an irreversible one was.
 pub proof fn too_late_is_true(network: Network, application: Text) {
   require network.journeys.has(application)

@@ -273,6 +273,8 @@ pub fn Office.resume(edit self, application: Str) -> Reaction? {
 // Returns none if the application wasn't taken in here, or has already been withdrawn. Notices go
 // out in the order of `directory`, which names all the offices.
 pub fn Office.withdraw(edit self, application: Str, directory: Set<OfficeName>) -> Reaction? {
+  claim (result is not none)
+    == (@taken_in.has(application) and not (old @withdrawals).has(application))
   claim if result is some(reaction) {
     every message in reaction.messages { message.body == :notice(application) and message.has_news }
   }
