@@ -27,7 +27,6 @@ None. The owner has settled the six earlier ones, and the answers are among the 
   answer. The silent office may have done the step.
 - An office does a step, records its answer and takes the slip in one save, and a crash loses nothing
   that was saved.
-- A trace has no limit on its length.
 - Reversible steps keep the order in which they were submitted, and so do irreversible ones.
 - An unanswered offer or notice is repeated after 4 ticks, and the wait doubles up to 64.
 - A restarted office repeats its unanswered offers and notices from one queue, one a tick, and its
@@ -44,7 +43,6 @@ None. The owner has settled the six earlier ones, and the answers are among the 
 - Notices go out in the order in which the offices were declared, even if the slip has already ended.
 - Only its receipt stops a notice from being repeated, even if its office has shown that it knows.
 - A refusal because of a withdrawal uses up no scripted refusal, and chaos has no part in it.
-- A slip that was turned back by a holder that didn't know of the withdrawal still ends as unwound.
 - A withdrawal came too late if it was taken in, and the slip was completed or had an irreversible
   step done, whether before or after. The summary says so before its other remarks, in the order of
   the submit lines.

@@ -55,8 +55,27 @@ option or script, and with 3 if output was lost. A closed pipe, as after `| head
   back through the offices that did the finished steps, and each undoes its own.
 - If a finished step is irreversible, or an undo is refused, the slip waits for a person instead.
 
-An application ends *completed*, *unwound* or *waiting for a person*. If an office that it needs is
-down for good, it's *stuck*, or *never taken in*.
+An application ends *completed*, *unwound*, *withdrawn* or *waiting for a person*. If an office that
+it needs is down for good, it's *stuck*, or *never taken in*. A waiting slip whose holder is down for
+good is still *waiting for a person*, though nobody can resume it. A trace has no limit on its length.
+
+## Withdrawing
+
+    tmp/main examples/withdraw.txt
+
+- The applicant goes to the office that the application was submitted to. Nothing happens if that
+  office hasn't taken it in, or already has its withdrawal.
+- The office saves the withdrawal, and sends a **notice** to every other office that the steps list,
+  alternates included. It repeats each notice as it would an offer, until the **receipt** arrives.
+- Every message from an office that knows carries the news too. The receiver learns it, and then acts
+  on the message, in one save.
+- An office that knows refuses every new offer of a step. An answer that it has already given stands,
+  and undos are decided as usual.
+- A holder that knows still repeats its offer until it's answered. On any refusal of a step it tries
+  no alternate, and turns the slip back. Once its steps are undone, the application is *withdrawn*.
+  If a holder that didn't know had already turned it back, it's *unwound*.
+- Once an irreversible step has been done, or the slip is completed, a withdrawal stops nothing, and
+  the summary says that it came too late. That can happen while the news is on its way.
 
 ## Scripts
 
@@ -70,6 +89,7 @@ used. Time is in ticks, and a message takes one. Numbers go up to 1,000,000.
 | `step NAME by OFFICE [or OFFICE]... irreversible` | Declares a step that can't be undone. |
 | `submit APPLICATION to OFFICE [at TICK] for STEP...` | Hands in an application, by default at tick 0. |
 | `resume APPLICATION at TICK` | A person tells a waiting slip to try again. |
+| `withdraw APPLICATION at TICK` | The applicant withdraws it, at the office that it was submitted to. |
 | `refuse NAME [by OFFICE] [FILTER]...` | Offices refuse that step or undo. |
 | `lose KIND [FILTER]...` | A message is lost. |
 | `delay KIND by TICKS [FILTER]...` | A message arrives late. |
@@ -79,8 +99,9 @@ used. Time is in ticks, and a message takes one. Numbers go up to 1,000,000.
 | `crash OFFICE after KIND down TICKS [FILTER]...` | It acts on a message and saves, but crashes before it sends. |
 | `chaos N percent until TICK` | Each sending, arrival, decision and save has that chance of a random fault, chosen by `--seed`. |
 
-A KIND is `offer`, `acceptance`, `refusal`, or `message` for any of them. The FILTERs are
-`from OFFICE`, `to OFFICE`, `for APPLICATION`, `slip NUMBER`, `since TICK`, `until TICK` and `times N`.
+A KIND is `offer`, `acceptance`, `refusal`, `notice`, `receipt`, or `message` for any of them. The
+FILTERs are `from OFFICE`, `to OFFICE`, `for APPLICATION`, `slip NUMBER`, `since TICK`, `until TICK`
+and `times N`. A `slip` filter never matches a notice or a receipt.
 With neither `times` nor `until`, a refusal strikes every time, and any other fault strikes once.
 
 ## What's proved
@@ -96,42 +117,54 @@ and lasting.
   No office ever changes or forgets its answer to an offer.
 - A traveling slip doesn't change until the office that was asked has saved its answer. It turns
   back, or stops for a person, only on a saved refusal, and only if every office of its next step
-  has refused. It waits for a person only after a refused undo or an irreversible step.
+  has refused, or one has and the application is withdrawn. It waits for a person only after a
+  refused undo or an irreversible step.
 - No step is done twice or undone twice.
 - A step is undone only by the office that did it, and only after all later ones have been undone.
 - An irreversible step is done only after all the reversible ones. From then on nothing is undone,
   and the slip is moving forward, waiting for a person or completed.
-- If a slip is completed, all its steps stand. If it's unwound, none does.
+- If a slip is completed, all its steps stand. If it's unwound or withdrawn, none does.
 - A traveling slip's holder always has an offer to repeat. If that arrives, and so does any refusal,
   the slip moves on. Each move brings it nearer to rest, and only a person can set it back, so a
-  bounded number of such exchanges leaves it completed, unwound or waiting.
+  bounded number of such exchanges leaves it completed, unwound, withdrawn or waiting.
 - A waiting slip can always be resumed at its holder, which then asks again for the refused undo, or
-  for the refused step from its first office. A completed or unwound slip never changes.
+  for the refused step from its first office. A completed, unwound or withdrawn slip never changes.
 - An office offers each traveling slip that it saves, answers every offer from another office, and
   drops its copy when it hears of an acceptance. The offer stays in its outbox until it's answered.
+- An application ends as withdrawn only if its withdrawal was taken in.
+- An office that knows of a withdrawal never forgets it, and does no further step of that application
+  unless an irreversible one has already been done.
+- A holder that knows turns the slip back on any refusal of a step, unless it's too late. It's too
+  late just if the slip is completed or an irreversible step has been done.
+- Once a withdrawal is taken in, each office that the steps list either knows of it, or has a notice
+  in the outbox of the office that took it in. If that's repeated and arrives, the office knows.
+- An office answers every notice with a receipt. Its replies and repeats carry the news just if it
+  knows, and whoever gets a message with the news knows from then on.
 
 ## Where the proofs stop
 
 They're about the offices and a network with no clock, which the simulation drives. They cover the
 calls that return, and they go by an onlooker's record of the work that offices report, since no
-real step is carried out. They show that a slip comes to rest if its offers are repeated and get
-through, but not that anything repeats them.
+real step is carried out. They show that a slip comes to rest, and that a withdrawal becomes known, if
+offers and notices are repeated and get through, but not that anything repeats them.
 
 ## What's only tested
 
-- That the simulation carries what offices send, and that timers and restarts repeat each offer on
-  time, so that slips do come to rest once the faults stop.
+- That the simulation carries what offices send, and that timers and restarts repeat each offer and
+  notice on time, so that slips do come to rest and withdrawals become known once the faults stop.
+- That a withdrawal is taken in at the right office, that notices go to just the listed offices and
+  in order, and that a refusal because of a withdrawal uses up no scripted one.
 - That the summary is exactly what a central coordinator would report, despite crashes and a bad
-  network. The generated scripts have refused steps and undos, resumes, and offices that go down for
-  good while nothing is moving.
-- That traces of chaos keep the rules above, even if an office goes down for good in mid-exchange.
-  A slip is stuck only if its holder or the office that it needs is down for good, and is never
-  taken in only if its first office is.
+  network. The generated scripts have refused steps and undos, resumes, and either withdrawals or
+  offices that go down for good while nothing is moving.
+- That traces of chaos keep the rules above, even if an applicant withdraws or an office goes down
+  for good in mid-exchange. A slip is stuck only if its holder or the office that it needs is down
+  for good, and is never taken in only if its first office is.
 - Reading scripts. The proofs know a step by its position, so it's the reader that refuses a step
   that's submitted twice.
 - Which fault strikes, when outages end, that people at a door are served in turn, and the words of
   the trace and the summary.
-- That 100,000 applications, with as many crashes or fault lines, take seconds.
+- That 100,000 applications, with as many crashes, withdrawals or fault lines, take seconds.
 - That the program never panics.
 
 ## What's checked at run time
@@ -144,7 +177,8 @@ the same name. Reading a script refuses both, which is only tested.
 | In src/ | Job |
 |-|-|
 | slip, office, duties | The rules that each office follows, and what's proved of one office |
-| network, invariants, guarantees, progress | All the offices and their messages, and what's proved of them |
+| network, invariants, guarantees, progress, news | All the offices and their messages, and what's proved of them |
 | simulation, agenda, faults, outages | Time, and what goes wrong in it |
 | main, script, line, wording | The command, its input and its output |
 | storms, coordinator, audit, timekeeper, repeats (.tests) | Generated scripts, and the four judges of what they print |
+| withdrawals.tests | Whole traces of withdrawals |
