@@ -13,9 +13,9 @@ type Audit {
   refused: Set<Text> = Set(),   // "OFFICE SERIAL"
   is_unwinding: Bool = false,
   can_go_back: Bool = true,
-  knowing: List<Text> = [],   // the offices that know of a withdrawal, in the order they learned
+  knowing: List<Text> = [],  // the offices that know of a withdrawal, in the order they learned
   notified: List<Text> = [],  // those that have been sent a notice, in order
-  is_offering_step: Bool = false,
+  is_offering_step: Bool = false,  // by the last save, since a crash can hide the first offer
   is_withdrawn: Bool = false,  // whether a holder that knew has had to turn the slip back
 }
 
@@ -55,7 +55,10 @@ fn offices_down_at_end(output: Str) -> Set<Text> {
 
 fn Audit.read(edit self, words: [Str]) {
   match words {
-    [office, "saves", ..] => @holder = office
+    [office, "saves", "slip", _, contents, ..] => {
+      @holder = office
+      @is_offering_step = contents == "[to"
+    }
     [office, "takes", "in", "the", "withdrawal"] => {
       expect @holder is not none and @knowing.is_empty()
       @knowing.push(office)
@@ -78,7 +81,6 @@ fn Audit.read(edit self, words: [Str]) {
     }
     [sender, "offers", "slip", _, "to", recipient, "for", action] => {
       expect @holder == sender
-      @is_offering_step = not action.starts_with("un")
       step = @steps.first_where(step => step.name == action) else {
         expect @has_halted()
         return

@@ -227,3 +227,27 @@ test "a crowd of short outages keeps time" (seed: u32) {
   if each(false, true) { lines.add(draw_withdrawals(edit rng)) }
   _ = play("{lines}{draw_mishaps(edit rng)}chaos {rng.below(30)} percent until 60", seed)
 }
+
+// The crash hides the first offer of the undo, and the holder learns before that undo is refused.
+test "a slip that turned back just before a crash and a withdrawal stays unwound" {
+  output = play(
+    """
+      step step0 by north undo unstep0
+      step step1 by east undo unstep1
+      submit cafe to north for step0 step1
+      refuse step1
+      crash north after refusal down 5
+      withdraw cafe at 4
+      refuse unstep0 times 1
+      resume cafe at 50
+      """,
+    0,
+  )
+  steps = [
+    Step { name: "step0", offices: ["north"], is_reversible: true },
+    Step { name: "step1", offices: ["east"], is_reversible: true },
+  ]
+  summary = summary_of(output, "cafe")
+  expect summary.starts_with("unwound")
+  audit(output, offices, Application { name: "cafe", desk: "north", resumes: [] }, steps, summary)
+}
