@@ -1,7 +1,9 @@
 # Notes
 
 ## Open questions about the spec
-None. The owner has settled the six earlier ones, and the answers are among the rules below.
+- May a person send a refused undo to another office that its step lists? The ticket on resuming says
+  that any listed office will do, but rule 4 has each step undone by the office that did it. Rule 4
+  is kept, so naming any other office for an undo leaves the slip waiting.
 
 ## Rules that must always hold
 1. My application is never lost: an office keeps its copy until the next has accepted it.
@@ -18,11 +20,17 @@ None. The owner has settled the six earlier ones, and the answers are among the 
    office.
 10. Once offices are up and messages get through, every office that my steps list learns of my
     withdrawal.
+11. My slip is only ever offered to an office that the step lists.
+12. If my slip can't be sent to the office that a person named, it stays exactly as it was, and can
+    still be resumed.
 
 ## Other rules
 - An office can refuse an undo. The slip then waits for a person, and the undo is never skipped.
 - A person can resume a waiting slip, and an applicant can withdraw. A resumed slip asks again for
-  the refused undo, or for the refused step from its first office.
+  the refused undo, or for the refused step from the office that the person named, or else its first.
+- A person can name any office of a refused step, since all of them have refused it. If that office
+  refuses again, only those listed after it are asked, and then the slip waits again.
+- For a refused undo, a person can name only the office that did the step.
 - Silence isn't a refusal, so neither a resume nor a withdrawal moves a slip whose offer has no
   answer. The silent office may have done the step.
 - An office does a step, records its answer and takes the slip in one save, and a crash loses nothing
@@ -37,7 +45,9 @@ None. The owner has settled the six earlier ones, and the answers are among the 
 - What an office sends to itself takes no time, and only a crash can lose it.
 - A person who finds an office down, to submit, resume or withdraw, waits until it restarts. Those
   who waited are then served first, in the order they came.
-- Resuming a slip that isn't waiting does nothing, and the trace says so.
+- Resuming a slip that isn't waiting does nothing, and the trace says so, whichever office is named.
+- A person only finds out that a slip can't be sent to an office once they're in at its holder.
+- A holder can't tell that the office that was named is down, so it offers the slip anyway.
 - Withdrawing an application that its office hasn't taken in, or withdrawing it again, does nothing,
   and the trace says so. If the office is down, the applicant only finds that out once it restarts.
 - Notices go out in the order in which the offices were declared, even if the slip has already ended.
