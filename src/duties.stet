@@ -66,7 +66,7 @@ pub fn resuming_asks_again(edit office: Office, application: Str) -> Reaction? {
       and next.status() == :traveling(refused_task(waiting))
   }
 
-  office.resume(application)
+  office.resume(application, none)
 }
 
 spec fn refused_task(slip: Slip) -> Task {

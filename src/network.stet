@@ -225,8 +225,9 @@ pub fn Network.deliver(edit self, id: MessageId, verdict: Verdict) -> Outcome {
   Outcome { event: reaction.event, sent, has_learned: reaction.has_learned }
 }
 
-// Returns none if the application isn't waiting for a person at that office.
-pub fn Network.resume(edit self, application: Str, office: Str) -> Outcome? {
+// Returns none if the application isn't waiting for a person at that office, or can't be sent to
+// the one that the person named.
+pub fn Network.resume(edit self, application: Str, office: Str, named: OfficeName?) -> Outcome? {
   // A waiting slip can always be set going again where it is. No other slip changes.
   claim (result is not none)
     == ((old @journeys).get(application) is some(journey)
@@ -237,7 +238,7 @@ pub fn Network.resume(edit self, application: Str, office: Str) -> Outcome? {
     (name == application and result is not none) or @journeys.get(name) == journey
   }
 
-  reaction = try @offices[office].resume(application)
+  reaction = try @offices[office].resume(application, named)
   observe(edit @journeys, reaction.event)
   Outcome { event: reaction.event, sent: @mail.post_all(reaction.messages) }
 }

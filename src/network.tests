@@ -42,7 +42,15 @@ test "a late copy of a refused offer isn't taken up once the alternate has done 
 }
 
 // A number picks one of the messages in flight, or one of the offices.
-type Move = accept(u8) | deliver(u8, Verdict) | lose(u8) | duplicate(u8) | repeat(u8) | resume(u8)
+type Move =
+  | accept(u8)
+  | deliver(u8, Verdict)
+  | lose(u8)
+  | duplicate(u8)
+  | repeat(u8)
+  | resume(u8, named: u8?)
+
+fn pick_office(number: u8) -> Text { office_names[Int(number) % office_names.size] }
 
 fn Network.pick(self, number: u8) -> MessageId? {
   ids = @mail.in_flight.keys()
@@ -55,9 +63,9 @@ fn Network.play(edit self, move: Move) {
     :deliver(number, verdict) => _ = @deliver(@pick(number) else return, verdict)
     :lose(number) => @lose(@pick(number) else return)
     :duplicate(number) => _ = @duplicate(@pick(number) else return)
-    :repeat(number) => @repeat_requests(office_names[Int(number) % office_names.size])
-    :resume(number) => for application in ["bakery", "cafe"] {
-      _ = @resume(application, office_names[Int(number) % office_names.size])
+    :repeat(number) => @repeat_requests(pick_office(number))
+    :resume(number, named) => for application in ["bakery", "cafe"] {
+      _ = @resume(application, pick_office(number), named.map(pick_office))
     }
   }
 }

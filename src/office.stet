@@ -262,11 +262,11 @@ pub fn Office.repeat(self, request: Request) -> List<Message> {
   }
 }
 
-// Returns none if the application isn't waiting for a person here.
-pub fn Office.resume(edit self, application: Str) -> Reaction? {
+// Returns none if the application isn't waiting for a person here, or can't go to the named office.
+pub fn Office.resume(edit self, application: Str, named: OfficeName?) -> Reaction? {
   slip = try @copies.get(application)
   if slip.status() is not :waiting_for_person { return none }
-  next = slip.after_resuming()
+  next = try slip.after_resuming(named)
   Reaction { messages: @keep(next), event: :resumed(next) }
 }
 

@@ -57,12 +57,23 @@ test "an office that accepts its own offer keeps the new copy, and needs no answ
 
 test "a person can resume only a slip that's waiting" {
   var permits = Office("permits")
-  expect permits.resume("bakery") is none
+  expect permits.resume("bakery", none) is none
   _ = permits.receive_offer(Slip("bakery", [permit(), publish()], "desk"), :accepted)
-  expect permits.resume("bakery") is none
+  expect permits.resume("bakery", none) is none
   _ = permits.receive_answer(bakery(2), :refused)
   expect permits.receive_answer(bakery(3), :refused).messages.is_empty()
-  expect permits.resume("bakery") is some(reaction) and recipients(reaction.messages) == ["gazette"]
+  expect permits.resume("bakery", none) is some(reaction)
+    and recipients(reaction.messages) == ["gazette"]
+}
+
+test "an office saves nothing if the slip can't be sent to the office that's named" {
+  var permits = Office("permits")
+  _ = permits.receive_offer(Slip("bakery", [permit(), publish()], "desk"), :accepted)
+  for serial in [2, 3] { _ = permits.receive_answer(bakery(serial), :refused) }
+  before = permits
+  expect permits.resume("bakery", "fire") is none and permits == before
+  expect permits.resume("bakery", "annex") is some(reaction)
+    and recipients(reaction.messages) == ["annex"]
 }
 
 test "only the office that took an application in takes its withdrawal, and only once" {

@@ -93,7 +93,7 @@ fn Simulation.resume(edit self, application: Str) {
     else return @note(application, "", "(a person finds nothing to resume)")
 
   if not @get_in(application, office, :resume(application)) { return }
-  outcome = @network.resume(application, office) else panic("the holder has the newest slip")
+  outcome = @network.resume(application, office, none) else panic("the holder has the newest slip")
   @note(application, office, "is told by a person to try again")
   @note_save(outcome.event)
   @send_all(outcome.sent)

@@ -154,13 +154,19 @@ pub fn Slip.after_refusal(self, knows_of_withdrawal: Bool) -> Slip {
   }
 }
 
-// The slip once a person has said to ask again for what was refused.
-pub fn Slip.after_resuming(self) -> Slip {
+// The slip once a person has said to ask again for what was refused, at the office that they named
+// or else the first. Returns none if the slip can't be sent there.
+pub fn Slip.after_resuming(self, named: OfficeName?) -> Slip? {
   require @status() is :waiting_for_person
 
+  done = @done_by.size
   if @is_undo_refused {
+    // The step may list other offices, but they have nothing to undo.
+    if named is some(office) and office != @done_by[done - @undone - 1] { return none }
     return Slip { ..self, serial: @serial + 1, is_undo_refused: false }
   }
 
-  Slip { ..self, serial: @serial + 1, refusals: 0 }
+  // All the step's offices have refused it, so the refusals of those before the named one stand.
+  refusals = if named is some(office) { try @steps[done].offices.find(office) } else { 0 }
+  Slip { ..self, serial: @serial + 1, refusals }
 }

@@ -1,15 +1,17 @@
 import ./samples { inspect, perform, permit, publish, reserve, undo }
 
-type Change = accept | refuse | refuse_knowing | resume
+type Change = accept | refuse | refuse_knowing | resume | resume_with(Text)
 
-fn status_after(changes: [Change]) -> Status {
+// Returns none if a resume names an office that the slip can't be sent to.
+fn status_after(changes: [Change]) -> Status? {
   var slip = Slip("bakery", [reserve(), inspect(), permit(), publish()], "desk")
   for change in changes {
     slip = match change {
       :accept => slip.after_acceptance()
       :refuse => slip.after_refusal(knows_of_withdrawal: false)
       :refuse_knowing => slip.after_refusal(knows_of_withdrawal: true)
-      :resume => slip.after_resuming()
+      :resume => try slip.after_resuming(none)
+      :resume_with(office) => try slip.after_resuming(office)
     }
   }
 
@@ -48,6 +50,24 @@ test "after an irreversible step, a slip tries the alternates and then waits for
   expect status_after(refused) == :traveling(perform(3, "annex"))
   expect status_after(refused + [:refuse]) == :waiting_for_person
   expect status_after(refused + [:refuse, :resume]) == :traveling(perform(3, "gazette"))
+}
+
+test "a resumed step goes to the office that's named, and then only to those after it" {
+  waiting: List<Change> = [:accept, :accept, :accept, :refuse, :refuse]
+  at_gazette = waiting + [:resume_with("gazette")]
+  at_annex = waiting + [:resume_with("annex")]
+  expect status_after(at_gazette) == :traveling(perform(3, "gazette"))
+  expect status_after(at_gazette + [:refuse]) == :traveling(perform(3, "annex"))
+  expect status_after(at_annex) == :traveling(perform(3, "annex"))
+  expect status_after(at_annex + [:refuse]) == :waiting_for_person
+  expect status_after(at_annex + [:refuse, :resume]) == :traveling(perform(3, "gazette"))
+  expect status_after(waiting + [:resume_with(each("desk", "registry", "permits"))]) is none
+}
+
+test "a resumed undo can go only to the office that did the step" {
+  waiting: List<Change> = [:refuse, :accept, each(Change.refuse, Change.refuse_knowing), :refuse]
+  expect status_after(waiting + [:resume_with("annex")]) == :traveling(undo(0, "annex"))
+  expect status_after(waiting + [:resume_with(each("registry", "fire"))]) is none
 }
 
 test "a holder that knows of a withdrawal tries no alternate, and turns the slip back" {
