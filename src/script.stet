@@ -13,7 +13,7 @@ pub type Tick = Int
 // Something that happens at a set time.
 pub type Cue =
   | submit(ApplicationName, OfficeName, List<Step>)
-  | resume(ApplicationName)
+  | resume(ApplicationName, named: OfficeName?)
   | withdraw(ApplicationName, OfficeName)
   | crash(OfficeName, Downtime)
 
@@ -126,11 +126,13 @@ fn Script.read_submit(edit self, edit line: Line) {
   @cues.push((tick, :submit(application, office, steps.values())))
 }
 
-// resume APPLICATION at TICK
+// resume APPLICATION at TICK [with OFFICE]
 fn Script.read_resume(edit self, edit line: Line) {
   application = @read_application(edit line)
   line.keyword("at")
-  @cues.push((read_tick(edit line), :resume(application)))
+  tick = read_tick(edit line)
+  named: OfficeName? = if line.skip("with") { @read_office(edit line) } else { none }
+  @cues.push((tick, :resume(application, named)))
 }
 
 // withdraw APPLICATION at TICK

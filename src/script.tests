@@ -35,6 +35,10 @@ test problem {
   "lose it"                               => `6: expected "offer", "acceptance", "refusal", "notice", "receipt" or "message", but found "it"`
   "delay offer 5"                         => `6: expected "by", but found "5"`
   "resume cafe at 3"                      => `6: no application "cafe" has been declared`
+  "resume bakery at 3 with fire"          => `6: no office "fire" has been declared`
+  "resume bakery at 3 with"               => "6: expected the office's name, but found the end of the line"
+  "resume bakery at 3 annex"              => `6: expected the end of the line, but found "annex"`
+  "resume bakery at 3 with annex or desk" => `6: expected the end of the line, but found "or"`
   "withdraw cafe at 3"                    => `6: no application "cafe" has been declared`
   "withdraw bakery 3"                     => `6: expected "at", but found "3"`
   "refuse pay"                            => `6: no step or undo "pay" has been declared`

@@ -74,7 +74,7 @@ fn Simulation.perform(edit self, job: Job) {
 fn Simulation.follow(edit self, cue: Cue) {
   match cue {
     :submit(application, office, steps) => @submit(application, office, steps)
-    :resume(application) => @resume(application)
+    :resume(application, named) => @resume(application, named)
     :withdraw(application, office) => @withdraw(application, office)
     :crash(office, downtime) => @crash("", office, downtime, "")
   }
@@ -88,13 +88,17 @@ fn Simulation.submit(edit self, application: Str, office: Str, steps: [Step]) {
   @send_all(outcome.sent)
 }
 
-fn Simulation.resume(edit self, application: Str) {
+fn Simulation.resume(edit self, application: Str, named: OfficeName?) {
   office = @waiting_at(application)
     else return @note(application, "", "(a person finds nothing to resume)")
 
-  if not @get_in(application, office, :resume(application)) { return }
-  outcome = @network.resume(application, office, none) else panic("the holder has the newest slip")
-  @note(application, office, "is told by a person to try again")
+  if not @get_in(application, office, :resume(application, named)) { return }
+  outcome = @network.resume(application, office, named) else {
+    to = named else panic("the holder has the newest slip, and can always ask again")
+    return @note(application, office, "can't send the slip to {to}, so it goes on waiting")
+  }
+
+  @note(application, office, "is told by a person to try {named else "again"}")
   @note_save(outcome.event)
   @send_all(outcome.sent)
 }
