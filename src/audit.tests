@@ -81,13 +81,14 @@ fn Audit.read(edit self, words: [Str]) {
     }
     [sender, "offers", "slip", _, "to", recipient, "for", action] => {
       expect @holder == sender
+      office = if recipient == "itself" { sender } else { recipient }
+      expect not @refusals.has("{action} by {office}")
       step = @steps.first_where(step => step.name == action) else {
-        expect @has_halted()
+        expect @has_halted() and @standing.last() == "{action.trim_prefix("un")} by {office}"
         return
       }
 
       expect not @is_withdrawn
-      office = if recipient == "itself" { sender } else { recipient }
       choice = step.offices.find_where(name => name == office) else panic("not its office")
       expect step.offices[..choice].all(earlier => @refusals.has("{action} by {earlier}"))
     }
@@ -116,11 +117,19 @@ fn Audit.read(edit self, words: [Str]) {
     }
     [_, "hears", "that", office, "accepted", "slip", serial, "and", "drops", ..] =>
       expect @accepted.has("{office} {serial}")
-    // A slip that can go back was waiting for an undo, and its step stays refused.
-    [_, "is", "told", "by", "a", "person", ..] => {
-      can_go_back = @can_go_back
-      @refusals.retain(refusal => can_go_back and not refusal.starts_with("un"))
+    [office, "is", "told", "by", "a", "person", "to", "try", named] => {
+      expect @holder == office
+      (action, offices) = @refused_work()
+      start = if named == "again" {
+        0
+      } else {
+        offices.find_where(name => name == named) else panic("not its office")
+      }
+
+      for asked in offices[start..] { expect @refusals.swap_remove("{action} by {asked}") }
     }
+    [office, "can't", "send", "the", "slip", "to", named, ..] =>
+      expect @holder == office and @refused_work().1.all(name => "{name}," != named)
     else => {}
   }
 }
@@ -137,6 +146,20 @@ fn Audit.next_step(self) -> Step? {
 fn Audit.is_next_step_refused(self) -> Bool {
   @next_step() is some(step)
     and step.offices.all(office => @refusals.has("{step.name} by {office}"))
+}
+
+// What a waiting slip waits for, and the offices that could do it. If it can go back, that's an
+// undo.
+fn Audit.refused_work(self) -> (Text, List<Text>) {
+  expect @has_halted()
+  if not @can_go_back {
+    step = @next_step() else panic("a completed slip doesn't wait")
+    return (step.name, step.offices)
+  }
+
+  [name, "by", office] =
+    @standing[@standing.size - 1].words().list()[..] else panic("it's STEP by OFFICE")
+  ("un{name}", [office])
 }
 
 fn Audit.check_ending(self, ending: Str, desk: Str, gone: Set<Text>) {

@@ -6,12 +6,15 @@ pub data Step { name: Text, offices: List<Text>, is_reversible: Bool }
 // An office turns an action down each time, or else just the first few times for each application.
 pub data Refusal { action: Text, office: Text, times: Int? }
 
+// A person comes to resume an application, and may name the office to ask.
+pub data Resume { round: Int, named: Text? }
+
 // Time passes in rounds, each long enough for a slip to go as far as it can. An application is
 // handed in during round 0, and a person comes to resume it at the start of some later rounds.
 pub data Application {
   name: Text,
   desk: Text,
-  resumes: List<Int>,
+  resumes: List<Resume>,
   // An office that stays shut until after the application has been withdrawn.
   withdrawn_before: Text? = none,
 }
@@ -57,13 +60,14 @@ fn Coordinator.carry_out(edit self, steps: [Step]) -> Text {
       none
     }
 
-    while not @ask_in_turn(step.name, step.offices[..stop else step.offices.size]) {
+    var start = 0
+    while not @ask_in_turn(step.name, step.offices[start..stop else step.offices.size]) {
       if can_go_back {
         @unwind(done)
         return if stop is none { "unwound, since {step.name} was refused" } else { "withdrawn" }
       }
 
-      @wait_for_person(step.name)
+      start = @wait_for_person(step.name, step.offices)
     }
 
     done.push((step, @holder))
@@ -74,7 +78,9 @@ fn Coordinator.carry_out(edit self, steps: [Step]) -> Text {
 
 fn Coordinator.unwind(edit self, done: [(Step, Text)]) {
   for (step, office) in reverse done {
-    while not @ask("un{step.name}", office) { @wait_for_person("undoing {step.name}") }
+    while not @ask("un{step.name}", office) {
+      _ = @wait_for_person("undoing {step.name}", [office])
+    }
   }
 }
 
@@ -105,10 +111,18 @@ fn Coordinator.ask(edit self, action: Str, office: Str) -> Bool {
   true
 }
 
-fn Coordinator.wait_for_person(edit self, refused: Str) {
+// Returns which of the offices to ask first. A person who names any other is turned away.
+fn Coordinator.wait_for_person(edit self, refused: Str, offices: [Text]) -> Int {
   waiting = Halt { ending: "waiting for a person at {@holder}, since {refused} was refused" }
-  @round = @application.resumes.filter(round => round > @round).min() else fail waiting
-  if @is_closed(@holder) { fail waiting }
+  for resume in @application.resumes {
+    if resume.round <= @round { continue }
+    @round = resume.round
+    if @is_closed(@holder) { fail waiting }
+    named = resume.named else return 0
+    if offices.find(named) is some(start) { return start }
+  }
+
+  fail waiting
 }
 
 fn Coordinator.is_closed(self, office: Str) -> Bool {

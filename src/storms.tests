@@ -1,7 +1,7 @@
 // Plays generated scripts, and judges them only by what they print.
 import random
 import ./audit { audit }
-import ./coordinator { Application, Closings, Refusal, Step }
+import ./coordinator { Application, Closings, Refusal, Resume, Step }
 import ./repeats
 import ./script
 import ./simulation
@@ -42,8 +42,9 @@ fn draw_town(edit rng: random.Rng) -> Town {
     lines.add("submit {name} to {application.desk} at {rng.below(5)} for {names}\n")
     for round in 1..=last_round {
       if rng.chance(0.5) {
-        application.resumes.push(round)
-        lines.add("resume {name} at {round * round_ticks}\n")
+        named = draw_named(edit rng)
+        application.resumes.push(Resume { round, named })
+        lines.add(resume_line(name, round * round_ticks, named))
       }
     }
 
@@ -51,6 +52,16 @@ fn draw_town(edit rng: random.Rng) -> Town {
   }
 
   Town { steps, applications, lines }
+}
+
+// The office that a resume names, if any. The refused step may well not list it.
+fn draw_named(edit rng: random.Rng) -> Text? {
+  if rng.chance(0.4) { none } else { offices[rng.below(4)] }
+}
+
+fn resume_line(application: Str, tick: Int, named: Text?) -> Text {
+  ending = if named is some(office) { " with {office}" } else { "" }
+  "resume {application} at {tick}{ending}\n"
 }
 
 // Refusals of steps and of undos, and the lines that inject them.
@@ -183,7 +194,9 @@ fn audit_chaos(edit rng: random.Rng, seed: Int, more_lines: Str, has_withdrawals
   var text = "{more_lines}{town.lines}chaos {rng.below(40)} percent until 1000\n"
   if has_withdrawals { text.add(draw_withdrawals(edit rng)) }
   for name in application_names {
-    for _ in 0..3 { text.add("resume {name} at {rng.below(1200)}\n") }
+    for _ in 0..8 {
+      text.add(resume_line(name, rng.below(1200), draw_named(edit rng)))
+    }
   }
 
   output = play(text, seed)
@@ -221,7 +234,7 @@ test "a crowd of short outages keeps time" (seed: u32) {
   for number in 0..12 {
     lines.add("crash {offices[rng.below(4)]} at {rng.below(20)} down {1 + rng.below(8)}\n")
     lines.add("submit shop{number} to {offices[rng.below(4)]} at {rng.below(20)} for step0\n")
-    lines.add("resume {application_names[rng.below(3)]} at {rng.below(60)}\n")
+    lines.add(resume_line(application_names[rng.below(3)], rng.below(60), draw_named(edit rng)))
   }
 
   if each(false, true) { lines.add(draw_withdrawals(edit rng)) }

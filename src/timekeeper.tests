@@ -50,7 +50,9 @@ fn Timekeeper.is_down(self, office: Str, now: Int) -> Bool {
 // Those who wait are served in the order they came, as the first thing that follows a restart.
 fn Timekeeper.watch_doors(edit self, words: [Str]) {
   if @coming_in.first() is some(next) {
-    if words is [_, _, "takes" | "is", "in" | "told", ..] | [_, "(a", "person", ..] {
+    if words is [_, _, "takes" | "is", "in" | "told", ..]
+        | [_, _, "can't", ..]
+        | [_, "(a", "person", ..] {
       expect words[0] == next
       @last_in = words[0]
       @coming_in.pop_front()
