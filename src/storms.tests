@@ -22,13 +22,13 @@ const hold_up_ticks = 5_000
 // All the applications need the same steps, so they're in the same offices at the same time.
 data Town { steps: List<Step>, applications: List<Application>, lines: Text }
 
-fn draw_town(edit rng: random.Rng) -> Town {
+fn draw_town(edit rng: random.Rng, reversible_chance: F64 = 0.7) -> Town {
   var steps = List<Step>(), applications = List<Application>(), lines = ""
   for number in 0..=rng.below(5) {
     step = Step {
       name: "step{number}",
       offices: rng.sample(offices, 1 + rng.below(3)),
-      is_reversible: rng.chance(0.7),
+      is_reversible: rng.chance(reversible_chance),
     }
 
     ending = if step.is_reversible { "undo un{step.name}" } else { "irreversible" }
@@ -65,9 +65,13 @@ fn resume_line(application: Str, tick: Int, named: Text?) -> Text {
 }
 
 // Refusals of steps and of undos, and the lines that inject them.
-fn draw_refusals(edit rng: random.Rng, steps: [Step]) -> (List<Refusal>, Text) {
+fn draw_refusals(
+  edit rng: random.Rng,
+  steps: [Step],
+  chances: [F64] = [0.35, 0.6],
+) -> (List<Refusal>, Text) {
   var refusals = List<Refusal>(), lines = ""
-  chance = [0.35, 0.6][rng.below(2)]
+  chance = chances[rng.below(chances.size)]
   for step in steps {
     var actions: List<Text> = [step.name]
     if step.is_reversible { actions.push("un{step.name}") }
@@ -165,6 +169,29 @@ test "an office that's down for good stops just the slips that need it" (seed: u
   var closings: Closings = Map()
   for office in rng.sample(offices, 1 + rng.below(2)) { closings[office] = rng.below(last_round) }
   compare_with_coordinator(edit rng, closings)
+}
+
+// Nothing can be undone, and most offices refuse at first, so slips often wait for a person. The
+// first step is never refused, and the person often has to wait at the holder's door.
+test "a slip that's resumed at a named office goes where a coordinator would have sent it" (
+  seed: u32,
+) {
+  var rng = random.new(seed)
+  town = draw_town(edit rng, reversible_chance: 0.0)
+  (refusals, refusal_lines) = draw_refusals(edit rng, town.steps[1..], chances: [0.9])
+  var lines = town.lines + refusal_lines + draw_mishaps(edit rng)
+  for round in 1..=last_round {
+    for office in rng.sample(offices, 2) {
+      lines.add("crash {office} at {round * round_ticks - 1} down 5\n")
+    }
+  }
+
+  output = play(lines, 0)
+  for application in town.applications {
+    summary = summary_of(output, application.name)
+    expect summary == coordinator.summary(application, town.steps, refusals, Map())
+    audit(output, offices, application, town.steps, summary)
+  }
 }
 
 // The office opens partway through round 0, so a slip that needs it is held up until it's

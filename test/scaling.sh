@@ -56,3 +56,9 @@ play withdrawn "$rush" "$withdrawals" 'lose offer until 1'
 play 'completed|withdrawn' "$rush" "$withdrawals" 'chaos 5 percent until 1000000'
 play completed 'offices branchN' "$trickle" 'withdraw shopN at T'
 play completed 'crash annex at 0 down forever' "$rush" "$withdrawals" 'crash desk at T down 2'
+
+# Every slip waits, and its holder is down when two people come. The first names the wrong office.
+play completed 'step permit by desk irreversible' 'step publish by registry or annex irreversible' \
+  'submit shopN to desk for permit publish' 'refuse publish until 10' \
+  'crash registry at 10 down forever' 'crash desk at 10 down 10' \
+  'resume shopN at 11 with desk' 'resume shopN at 12 with annex'
