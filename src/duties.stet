@@ -56,17 +56,21 @@ pub fn an_accepted_copy_is_dropped(
   office.receive(message, verdict)
 }
 
-// A refused undo is asked for again, and a refused step goes back to its first office.
-pub fn resuming_asks_again(edit office: Office, application: Str) -> Reaction? {
+// What was refused is asked for again, at the office that's named. If there's none, a step goes
+// back to its first office, and an undo to the one that did the step.
+pub fn resuming_asks_again(edit office: Office, application: Str, named: OfficeName?) -> Reaction? {
   claim if result is some(reaction) {
     passes_on(reaction)
       and tells_news(office, reaction.messages)
       and reaction.event is :resumed(next)
       and (old office).copies.get(application) is some(waiting)
-      and next.status() == :traveling(refused_task(waiting))
+      and next.status() == :traveling(Task {
+        ..refused_task(waiting),
+        office: named else refused_task(waiting).office,
+      })
   }
 
-  office.resume(application, none)
+  office.resume(application, named)
 }
 
 spec fn refused_task(slip: Slip) -> Task {

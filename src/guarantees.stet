@@ -84,7 +84,8 @@ pub proof fn an_ending_is_true(network: Network, application: Text, step: Size) 
   prove if step < done and slip.undone == done { work[2 * done - 1 - step].step == step }
 }
 
-// A step goes to one of its offices only just after each office listed before that one has refused.
+// A step goes to one of its offices only after each office listed before that one has refused it.
+// They've only just done so, apart from any that a person passed over.
 pub proof fn an_alternate_follows_refusals(network: Network, application: Text, task: Task) {
   require network.journeys.has(application)
 
@@ -94,7 +95,8 @@ pub proof fn an_alternate_follows_refusals(network: Network, application: Text, 
 
   claim slip.steps.get(task.step) is some(step)
     and step.offices.get(slip.refusals) == task.office
-    and every choice in 0..slip.refusals {
+    and was_refused_in_turn(slip, network.offices, slip.first_offer, 0, slip.refusals)
+    and every choice in slip.skipped..slip.refusals {
       has_refused(
         network.offices,
         step.offices[choice],
@@ -119,7 +121,7 @@ pub proof fn only_refusals_halt_a_slip(network: Network, application: Text) {
   claim slip.steps.get(slip.done_by.size) is some(step)
     and if slip.is_withdrawn { slip.refusals > 0 } else { slip.refusals == step.offices.size }
   claim if slip.status() is :unwound { not slip.is_withdrawn }
-  claim any first in 1..slip.serial { was_refused_in_turn(slip, network.offices, first) }
+  claim was_refused_in_turn(slip, network.offices, slip.first_offer, 0, slip.refusals)
 }
 
 // A slip waits only if its very last offer was refused, and there's nobody else to ask. That was an

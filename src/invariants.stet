@@ -43,6 +43,7 @@ spec fn follows_answer(earlier: Journey, later: Journey, offices: Offices) -> Bo
     some(:refused) => later.work == earlier.work
       and later.slip.holder == earlier.slip.holder
       and later.slip.refusals <= earlier.slip.refusals + 1
+      and later.slip.skipped == earlier.slip.skipped
     some(:accepted) =>
       later.work == earlier.work + [task] and carries_on(later.slip, task.direction)
   }
@@ -67,6 +68,14 @@ spec fn moves_at_most(application: ApplicationName, before: Journeys, after: Jou
 
 spec fn is_bound_for(slip: Slip, name: OfficeName) -> Bool {
   slip.status() is :traveling(task) and task.office == name
+}
+
+// A refused step can go to any office that it lists, and a refused undo to the one that did the
+// step.
+spec fn can_be_sent(waiting: Slip, to: OfficeName) -> Bool {
+  done = waiting.done_by.size
+  if waiting.is_undo_refused { return waiting.done_by.get(done - waiting.undone - 1) == to }
+  waiting.steps.get(done) is some(step) and step.offices.has(to)
 }
 
 spec fn is_newest(slip: Slip, journeys: Journeys) -> Bool {
@@ -135,13 +144,17 @@ spec fn has_real_refusals(slip: Slip, offices: Offices) -> Bool {
 
   if slip.is_undo_refused and not has_just_been_refused(slip, offices) { return false }
 
-  // The step's refusals were the offers just before this one, unless offers of undos have followed.
-  latest = slip.serial - slip.refusals
+  step = slip.steps.get(slip.done_by.size) else return true
   if has_turned_back(slip) {
-    any first in 1..=latest { was_refused_in_turn(slip, offices, first) }
-  } else {
-    was_refused_in_turn(slip, offices, latest)
+    return was_refused_in_turn(slip, offices, slip.first_offer, 0, slip.refusals)
   }
+
+  // The step's refusals were the offers just before this one, apart from those that a person passed
+  // over. If a person has stepped in, every office refused when the step first went round.
+  latest = slip.serial - slip.refusals
+  first_round = if slip.first_offer < latest { step.offices.size } else { slip.refusals }
+  was_refused_in_turn(slip, offices, slip.first_offer, 0, first_round)
+    and was_refused_in_turn(slip, offices, latest, slip.skipped, slip.refusals)
 }
 
 spec fn has_turned_back(slip: Slip) -> Bool {
@@ -149,11 +162,12 @@ spec fn has_turned_back(slip: Slip) -> Bool {
     or slip.status() is :traveling(Task { direction: :undo, .. }) | :unwound | :withdrawn
 }
 
-// The offices that the slip has passed over refused consecutive offers, from serial `first` on.
-spec fn was_refused_in_turn(slip: Slip, offices: Offices, first: Int) -> Bool {
+// The next step's offices in `from..to` refused consecutive offers, in a round in which its first
+// office would have had serial `first`.
+spec fn was_refused_in_turn(slip: Slip, offices: Offices, first: Int, from: Int, to: Int) -> Bool {
   step = slip.steps.get(slip.done_by.size) else return true
   every choice, name in step.offices {
-    if choice < slip.refusals { has_refused(offices, name, slip.application, first + choice) }
+    if from <= choice < to { has_refused(offices, name, slip.application, first + choice) }
   }
 }
 

@@ -228,11 +228,13 @@ pub fn Network.deliver(edit self, id: MessageId, verdict: Verdict) -> Outcome {
 // Returns none if the application isn't waiting for a person at that office, or can't be sent to
 // the one that the person named.
 pub fn Network.resume(edit self, application: Str, office: Str, named: OfficeName?) -> Outcome? {
-  // A waiting slip can always be set going again where it is. No other slip changes.
+  // A waiting slip can always be set going again where it is, unless the person names an office
+  // that can't do the work. No other slip changes.
   claim (result is not none)
     == ((old @journeys).get(application) is some(journey)
       and journey.slip.status() is :waiting_for_person
-      and journey.slip.holder == office)
+      and journey.slip.holder == office
+      and if named is some(to) { can_be_sent(journey.slip, to) })
   claim if result is not none { @journeys[application].slip.status() is :traveling(_) }
   claim every name, journey in old @journeys {
     (name == application and result is not none) or @journeys.get(name) == journey

@@ -28,8 +28,12 @@ pub type Slip {
   pub readonly serial: Int = 1,
   // The office that did each finished step, which is the only one that can undo it.
   pub readonly done_by: List<OfficeName> = [],
-  // How many offices have refused the first unfinished step.
+  // How many of the first unfinished step's offices have refused it, and aren't to be asked again.
   pub readonly refusals: Size = 0,
+  // How many of those a person passed over, by naming a later office, and the serial with which
+  // the step was first offered. Only claims read these, to say which offers were refused.
+  pub readonly skipped: Size = 0,
+  pub readonly first_offer: Int = 1,
   // How many finished steps have been undone, counting back from the last.
   pub readonly undone: Size = 0,
   pub readonly is_undo_refused: Bool = false,
@@ -38,7 +42,10 @@ pub type Slip {
 }
   claim @undone <= @done_by.size <= @steps.size
   claim @refusals < @serial
+  claim @skipped <= @refusals
+  claim 1 <= @first_offer <= @serial - @refusals
   claim if @steps.get(@done_by.size) is some(step) { @refusals <= step.offices.size }
+  claim if @steps.get(@done_by.size) is some(step) { @skipped < step.offices.size }
   claim if @is_undo_refused { @undone < @done_by.size }
   claim has_irreversible_last(@steps)
 
@@ -135,6 +142,8 @@ pub fn Slip.after_acceptance(self) -> Slip {
       holder: task.office,
       done_by: @done_by + [task.office],
       refusals: 0,
+      skipped: 0,
+      first_offer: @serial + 1,
     }
     :undo => Slip { ..self, serial: @serial + 1, holder: task.office, undone: @undone + 1 }
   }
@@ -168,5 +177,5 @@ pub fn Slip.after_resuming(self, named: OfficeName?) -> Slip? {
 
   // All the step's offices have refused it, so the refusals of those before the named one stand.
   refusals = if named is some(office) { try @steps[done].offices.find(office) } else { 0 }
-  Slip { ..self, serial: @serial + 1, refusals }
+  Slip { ..self, serial: @serial + 1, refusals, skipped: refusals }
 }
