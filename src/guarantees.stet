@@ -84,6 +84,30 @@ pub proof fn an_ending_is_true(network: Network, application: Text, step: Size) 
   prove if step < done and slip.undone == done { work[2 * done - 1 - step].step == step }
 }
 
+// Whatever a person has said, an offer of a step or of its undo goes to an office that the step
+// lists.
+pub proof fn only_listed_offices_are_asked(network: Network, id: MessageId) {
+  require network.mail.in_flight.has(id)
+
+  spec message = network.mail.in_flight[id]
+  claim if message.body is :offer(slip) {
+    slip.status() is :traveling(task) and slip.steps[task.step].offices.has(message.to)
+  }
+}
+
+// After an irreversible step, a refusal leads to the next office that's listed, and after the last
+// to a person. So a slip that's resumed at a named office never goes back to those before it.
+pub proof fn later_offices_are_asked_in_order(slip: Slip, task: Task, has_heard: Bool) {
+  require slip.status() == :traveling(task) and slip.is_too_late_to_withdraw()
+
+  claim if slip.after_refusal(has_heard) returns next {
+    match slip.steps[task.step].offices.get(slip.refusals + 1) {
+      some(office) => next.status() == :traveling(Task { ..task, office })
+      none => next.status() is :waiting_for_person
+    }
+  }
+}
+
 // A step goes to one of its offices only after each office listed before that one has refused it.
 // They've only just done so, apart from any that a person passed over.
 pub proof fn an_alternate_follows_refusals(network: Network, application: Text, task: Task) {

@@ -235,10 +235,17 @@ pub fn Network.resume(edit self, application: Str, office: Str, named: OfficeNam
       and journey.slip.status() is :waiting_for_person
       and journey.slip.holder == office
       and if named is some(to) { can_be_sent(journey.slip, to) })
-  claim if result is not none { @journeys[application].slip.status() is :traveling(_) }
+  claim if result is not none {
+    @journeys[application].slip.status() is :traveling(task)
+      and (named is none or named == task.office)
+  }
+
   claim every name, journey in old @journeys {
     (name == application and result is not none) or @journeys.get(name) == journey
   }
+
+  // If it isn't set going, nothing is saved or sent, so it can still be resumed.
+  claim if result is none { identical(self, old self) }
 
   reaction = try @offices[office].resume(application, named)
   observe(edit @journeys, reaction.event)

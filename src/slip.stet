@@ -48,6 +48,7 @@ pub type Slip {
   claim if @steps.get(@done_by.size) is some(step) { @skipped < step.offices.size }
   claim if @is_undo_refused { @undone < @done_by.size }
   claim has_irreversible_last(@steps)
+  claim was_done_by_listed_offices(@steps, @done_by)
 
   // Unwinding begins only once every office has refused a step, or one has after a withdrawal, and
   // if all the steps before it can be undone.
@@ -61,6 +62,13 @@ pub spec fn has_irreversible_last(steps: [Step]) -> Bool {
   every later in 0..steps.size {
     every earlier in 0..later { steps[earlier].undo is not none or steps[later].undo is none }
   }
+}
+
+// It's opaque since it would swamp the proof of a delivery, which has no need of it.
+pub spec fn was_done_by_listed_offices(steps: [Step], done_by: [OfficeName]) -> Bool {
+  opaque
+
+  every at, office in done_by { steps.get(at) is some(step) and step.offices.has(office) }
 }
 
 // Two reversible steps are in the order in which they were submitted, and so are two irreversible.
