@@ -59,6 +59,19 @@ An application ends *completed*, *unwound*, *withdrawn* or *waiting for a person
 it needs is down for good, it's *stuck*, or *never taken in*. A waiting slip whose holder is down for
 good is still *waiting for a person*, though nobody can resume it. A trace has no limit on its length.
 
+## Resuming at a named office
+
+    tmp/main examples/resume.txt
+
+- A person goes to the holder of a waiting slip, and waits at the door if it's down. A plain `resume`
+  asks again for the refused undo, or for the refused step from its first office.
+- `with OFFICE` sends the slip straight to that office. For a refused step, it can be any office that
+  the step lists, the holder included. If it refuses, those listed after it are asked in order, and
+  then the slip waits again. Those listed before it aren't asked.
+- For a refused undo, it has to be the office that did the step, even if the step lists others.
+- If any other office is named, nothing is saved or sent. The trace says `can't send the slip to
+  OFFICE, so it goes on waiting`, and the slip can still be resumed.
+
 ## Withdrawing
 
     tmp/main examples/withdraw.txt
@@ -89,6 +102,7 @@ used. Time is in ticks, and a message takes one. Numbers go up to 1,000,000.
 | `step NAME by OFFICE [or OFFICE]... irreversible` | Declares a step that can't be undone. |
 | `submit APPLICATION to OFFICE [at TICK] for STEP...` | Hands in an application, by default at tick 0. |
 | `resume APPLICATION at TICK` | A person tells a waiting slip to try again. |
+| `resume APPLICATION at TICK with OFFICE` | A person tells a waiting slip to try that office. |
 | `withdraw APPLICATION at TICK` | The applicant withdraws it, at the office that it was submitted to. |
 | `refuse NAME [by OFFICE] [FILTER]...` | Offices refuse that step or undo. |
 | `lose KIND [FILTER]...` | A message is lost. |
@@ -113,7 +127,9 @@ and lasting.
 - An application is never lost: its newest slip is always saved at an office, with the steps that
   were submitted. Any other copy is one that the next office has already accepted.
 - Reversible steps keep the order in which they were submitted, and so do irreversible ones.
+- A step or its undo is only ever offered to an office that the step lists.
 - A step is offered to an alternate only after every office listed before it has saved a refusal.
+  For the offices that a person passes over, that's the refusal from when the step first went round.
   No office ever changes or forgets its answer to an offer.
 - A traveling slip doesn't change until the office that was asked has saved its answer. It turns
   back, or stops for a person, only on a saved refusal, and only if every office of its next step
@@ -129,6 +145,9 @@ and lasting.
   bounded number of such exchanges leaves it completed, unwound, withdrawn or waiting.
 - A waiting slip can always be resumed at its holder, which then asks again for the refused undo, or
   for the refused step from its first office. A completed, unwound or withdrawn slip never changes.
+- If a person names an office, the slip goes straight there just if the refused step lists it, or
+  for an undo, if it did the step. Otherwise nothing changes, so the slip can still be resumed.
+- After an irreversible step, a refusal leads to the step's next office, and the last to a person.
 - An office offers each traveling slip that it saves, answers every offer from another office, and
   drops its copy when it hears of an acceptance. The offer stays in its outbox until it's answered.
 - An application ends as withdrawn only if its withdrawal was taken in.
@@ -154,9 +173,11 @@ offers and notices are repeated and get through, but not that anything repeats t
   notice on time, so that slips do come to rest and withdrawals become known once the faults stop.
 - That a withdrawal is taken in at the right office, that notices go to just the listed offices and
   in order, and that a refusal because of a withdrawal uses up no scripted one.
+- That the office that a resume names is the one that the holder is told, even after a wait at its
+  door.
 - That the summary is exactly what a central coordinator would report, despite crashes and a bad
-  network. The generated scripts have refused steps and undos, resumes, and either withdrawals or
-  offices that go down for good while nothing is moving.
+  network. The generated scripts have refused steps and undos, resumes that may name an office, and
+  either withdrawals or offices that go down for good while nothing is moving.
 - That traces of chaos keep the rules above, even if an applicant withdraws or an office goes down
   for good in mid-exchange. A slip is stuck only if its holder or the office that it needs is down
   for good, and is never taken in only if its first office is.
@@ -164,7 +185,7 @@ offers and notices are repeated and get through, but not that anything repeats t
   that's submitted twice.
 - Which fault strikes, when outages end, that people at a door are served in turn, and the words of
   the trace and the summary.
-- That 100,000 applications, with as many crashes, withdrawals or fault lines, take seconds.
+- That 100,000 applications, with as many crashes, resumes, withdrawals or fault lines, take seconds.
 - That the program never panics.
 
 ## What's checked at run time
@@ -181,4 +202,4 @@ the same name. Reading a script refuses both, which is only tested.
 | simulation, agenda, faults, outages | Time, and what goes wrong in it |
 | main, script, line, wording | The command, its input and its output |
 | storms, coordinator, audit, timekeeper, repeats (.tests) | Generated scripts, and the four judges of what they print |
-| withdrawals.tests | Whole traces of withdrawals |
+| withdrawals, resumes (.tests) | Whole traces of withdrawals, and of resumes that name an office |

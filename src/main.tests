@@ -67,6 +67,7 @@ table ending_of(example: Str) -> Str {
   "alternate.txt" => "bakery: completed\n  reserve-name by annex\n"
   "unwind.txt"    => "  cancel-inspection by fire\n  release-name by registry\n"
   "person.txt"    => "  41  bakery  registry  saves slip 7 [completed]\n"
+  "resume.txt"    => "  publish-notice by annex\n\nThe office gazette is down for good.\n"
   "silence.txt"   => "bakery: stuck at registry"
   "withdraw.txt"  => "  release-name by registry\n\nThe withdrawal of cafe came too late.\n"
   else            => "\nkiosk: "
