@@ -121,58 +121,74 @@ With neither `times` nor `until`, a refusal strikes every time, and any other fa
 ## What's proved
 
 These hold for any offices, steps and applications, whatever is refused, and however messages are
-lost, repeated or reordered. A crash counts as lost messages, since each save is taken to be whole
-and lasting.
+lost, repeated or reordered.
 
-- An application is never lost: its newest slip is always saved at an office, with the steps that
-  were submitted. Any other copy is one that the next office has already accepted.
-- Reversible steps keep the order in which they were submitted, and so do irreversible ones.
+**Keeping the slip**
+- Once it's taken in, an application is never lost: its newest slip is always saved at an office,
+  with the steps that were submitted. Any other copy is one that the next office has already accepted.
+- An office offers each traveling slip that it saves, answers every offer from another office, and
+  drops its copy when it hears of an acceptance. An unanswered offer stays on its list to repeat.
+- No office ever changes or forgets its answer to an offer.
+- A traveling slip doesn't change until the office that was asked has saved its answer.
+
+**Choosing an office**
 - A step or its undo is only ever offered to an office that the step lists.
-- A step is offered to an alternate only after every office listed before it has saved a refusal.
-  For the offices that a person passes over, that's the refusal from when the step first went round.
-  No office ever changes or forgets its answer to an offer.
-- A traveling slip doesn't change until the office that was asked has saved its answer. It turns
-  back, or stops for a person, only on a saved refusal, and only if every office of its next step
-  has refused, or one has and the application is withdrawn. It waits for a person only after a
-  refused undo or an irreversible step.
+- A step is offered to an alternate only after every office listed before it has refused. When a
+  person names an office, the earlier refusals of those before it still count.
+- A slip turns back only if every office of its next step has refused, or if one has and the
+  application is withdrawn.
+- A slip waits for a person only if an undo was refused, or if every office of its next step has
+  refused and an irreversible step has been done.
+
+**Doing and undoing**
+- Reversible steps keep the order in which they were submitted, and so do irreversible ones.
 - No step is done twice or undone twice.
 - A step is undone only by the office that did it, and only after all later ones have been undone.
-- An irreversible step is done only after all the reversible ones. From then on nothing is undone,
-  and the slip is moving forward, waiting for a person or completed.
-- If a slip is completed, all its steps stand. If it's unwound or withdrawn, none does.
-- A traveling slip's holder always has an offer to repeat. If that arrives, and so does any refusal,
-  the slip moves on. Each move brings it nearer to rest, and only a person can set it back, so a
-  bounded number of such exchanges leaves it completed, unwound, withdrawn or waiting.
-- A waiting slip can always be resumed at its holder, which then asks again for the refused undo, or
-  for the refused step from its first office. A completed, unwound or withdrawn slip never changes.
-- If a person names an office, the slip goes straight there just if the refused step lists it, or
-  for an undo, if it did the step. Otherwise nothing changes, so the slip can still be resumed.
-- After an irreversible step, a refusal leads to the step's next office, and the last to a person.
-- An office offers each traveling slip that it saves, answers every offer from another office, and
-  drops its copy when it hears of an acceptance. The offer stays in its outbox until it's answered.
+- An irreversible step is done only after all the reversible ones, and from then on nothing is undone.
+  A refusal then leads to the step's next office, or to a person if there's none.
+- If a slip is completed, all its steps stand. If it's unwound or withdrawn, none does. In each case
+  it never changes again.
+- The holder of a traveling slip can always repeat its offer. If offers and refusals get through, then
+  after a bounded number of them the slip is completed, unwound, withdrawn or waiting for a person.
+
+**Resuming**
+- If its holder is up, a waiting slip can be resumed. The holder then asks again for the refused undo,
+  or for the refused step from its first office.
+- If a person names an office that the refused step lists, the slip goes straight there. For a refused
+  undo, it has to be the office that did the step. Naming any other office changes nothing, so the
+  slip can still be resumed.
+
+**Withdrawing**
+
+These start from a withdrawal that an office has taken in. That it does take one in is only tested.
+
 - An application ends as withdrawn only if its withdrawal was taken in.
 - An office that knows of a withdrawal never forgets it, and does no further step of that application
   unless an irreversible one has already been done.
-- A holder that knows turns the slip back on any refusal of a step, unless it's too late. It's too
-  late just if the slip is completed or an irreversible step has been done.
-- Once a withdrawal is taken in, each office that the steps list either knows of it, or has a notice
-  in the outbox of the office that took it in. If that's repeated and arrives, the office knows.
-- An office answers every notice with a receipt. Its replies and repeats carry the news just if it
-  knows, and whoever gets a message with the news knows from then on.
+- A holder that knows turns the slip back on any refusal of a step, unless it's too late. Too late
+  means that the slip is completed or an irreversible step has been done.
+- The office that took in the withdrawal keeps a notice to repeat for each listed office that doesn't
+  know yet. Once that notice arrives, its office knows.
+- An office answers every notice with a receipt. Its replies and repeats carry the news exactly when
+  it knows, and whoever gets a message with the news knows from then on.
 
 ## Where the proofs stop
 
-They're about the offices and a network with no clock, which the simulation drives. They cover the
-calls that return, and they go by an onlooker's record of the work that offices report, since no
-real step is carried out. They show that a slip comes to rest, and that a withdrawal becomes known, if
-offers and notices are repeated and get through, but not that anything repeats them.
+- They're about the offices and a network with no clock, and not the simulation that drives them.
+  They show what follows if offers and notices are repeated and get through, but not that anything
+  repeats them.
+- They treat a crash as some lost messages, since each save is taken to be whole and lasting. So a
+  slip still counts as saved at an office that's down for good, though nobody can move or resume it.
+  If the office that took in a withdrawal goes down for good, the others may never hear of it.
+- No real step is carried out, so a step counts as done or undone when its office reports that.
+- They don't rule out a panic.
 
 ## What's only tested
 
 - That the simulation carries what offices send, and that timers and restarts repeat each offer and
   notice on time, so that slips do come to rest and withdrawals become known once the faults stop.
-- That a withdrawal is taken in at the right office, that notices go to just the listed offices and
-  in order, and that a refusal because of a withdrawal uses up no scripted one.
+- That a withdrawal is taken in when it should be and at the right office, that notices go to just the
+  listed offices and in order, and that a refusal because of a withdrawal uses up no scripted one.
 - That the office that a resume names is the one that the holder is told, even after a wait at its
   door.
 - That the summary is exactly what a central coordinator would report, despite crashes and a bad
