@@ -51,6 +51,27 @@ test "nothing is run if the script can't be read" with scenarios {
   })
 }
 
+test "a command that follows a lone carriage return isn't dropped" with scenarios {
+  mixed = "# One shop\roffices desk registry\r\nstep reserve by registry undo release\n"
+    + "submit shop to desk for reserve # the name is taken\rrefuse reserve\r\rlose acceptance\r"
+  trace = """
+       0  shop  desk      takes in the application
+       0  shop  desk      saves slip 1 [to do: reserve]
+       0  shop  desk      offers slip 1 to registry for reserve
+       1  shop  registry  refuses slip 1 for reserve
+       2  shop  desk      hears that registry refused slip 1
+       2  shop  desk      saves slip 2 [unwound]
+
+    shop: unwound, since reserve was refused
+
+    The fault on line 7 never struck.
+
+    """
+  with_tool(() => {
+    expect run_command("", input: mixed) == CommandResult { stdout: trace }
+  })
+}
+
 test "a seed repeats its chaos" with scenarios {
   with_tool(() => {
     write_file("storm", "{bakery}\nchaos 40 percent until 200")
