@@ -27,6 +27,43 @@ test "a script from Windows reads the same" {
   expect parse("\u{feff}" + header.replace("\n", "\r\n")) == parse(header)
 }
 
+table LineEnd | text: Str {
+  lf          | "\n"
+  cr_lf       | "\r\n"
+  cr          | "\r"
+}
+
+// A fault and an error each record the number of their line.
+table Sample | text: Str {
+  empty      | ""
+  blank      | " "
+  comment    | "# refuse permit"
+  fault      | "refuse reserve"
+  commented  | "lose offer  # once"
+  withdrawal | "withdraw bakery at 7"
+  mistake    | "offices desk"
+}
+
+fn meaning(text: Str) -> (Script?, Text) {
+  script = parse(text) catch e { return (none, "{e.line_number}: {e.problem}") }
+  (script, "")
+}
+
+test "a script means the same, whichever end each line has" (
+  header_end: LineEnd,
+  lines: List<(LineEnd, Sample)>,
+) {
+  var plain = "{header}", mixed = header.replace("\n", header_end.text)
+  for (end, sample) in lines {
+    // The two ends of an empty line can't be CR and then LF, since those make one.
+    if mixed.ends_with("\r") and end is :lf { mixed.add("\r") }
+    mixed.add("{end.text}{sample.text}")
+    plain.add("\n{sample.text}")
+  }
+
+  expect meaning(mixed) == meaning(plain)
+}
+
 test problem {
   "chaos 101 percent"                     => `6: expected a number from 0 to 100, but found "101"`
   "chaos 1 percent until 5\nchaos"        => "7: a script can have only one chaos line"
