@@ -23,6 +23,7 @@
 11. My slip is only ever offered to an office that the step lists.
 12. If my slip can't be sent to the office that a person named, it stays exactly as it was, and can
     still be resumed.
+13. A script means the same, whichever of the three line ends each line has.
 
 ## Other rules
 - An office can refuse an undo. The slip then waits for a person, and the undo is never skipped.

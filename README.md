@@ -92,8 +92,9 @@ good is still *waiting for a person*, though nobody can resume it. A trace has n
 
 ## Scripts
 
-Each line is one command, and `#` starts a comment. A name is one word, and is declared before it's
-used. Time is in ticks, and a message takes one. Numbers go up to 1,000,000.
+Each line is one command, and ends in LF, CR LF or a lone CR. `#` starts a comment. A name is one
+word, and is declared before it's used. Time is in ticks, and a message takes one. Numbers go up to
+1,000,000.
 
 | Line | Meaning |
 |-|-|

@@ -30,7 +30,7 @@ pub data Script {
 
 pub fn parse(text: Str) -> Script {
   var script = Script {}
-  for index, line_text in text.trim_prefix("\u{feff}").lines() {
+  for index, line_text in with_lf_ends(text.trim_prefix("\u{feff}")).lines() {
     var line = Line(index + 1, line_text)
     if line.is_finished() { continue }
     match line.word("a command") {
@@ -53,6 +53,9 @@ pub fn parse(text: Str) -> Script {
 
   script
 }
+
+// A line may end in LF, CR LF or a lone CR.
+fn with_lf_ends(text: Str) -> Text { text.replace("\r\n", "\n").replace("\r", "\n") }
 
 fn read_new_name(edit line: Line, edit names: Set<Text>, kind: Str) -> Text {
   name = line.word("the {kind}'s name")
