@@ -72,6 +72,19 @@ test "a command that follows a lone carriage return isn't dropped" with scenario
   })
 }
 
+test "an office can't be called itself or again" with scenarios {
+  itself = """
+    offices desk itself
+    step reserve by itself undo release
+    submit shop to desk for reserve
+    """
+  with_tool(() => {
+    expect run_command("", input: itself) == rejection(`line 1: an office can't be called "itself"`)
+    expect run_command("", input: "# Offices\roffices desk\roffices again\r")
+      == rejection(`line 3: an office can't be called "again"`)
+  })
+}
+
 test "a seed repeats its chaos" with scenarios {
   with_tool(() => {
     write_file("storm", "{bakery}\nchaos 40 percent until 200")

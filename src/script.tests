@@ -27,6 +27,11 @@ test "a script from Windows reads the same" {
   expect parse("\u{feff}" + header.replace("\n", "\r\n")) == parse(header)
 }
 
+test "applications, steps and undos may have the names that offices can't" {
+  (name, other) = each(("itself", "again"), ("again", "itself"))
+  expect problem("step {name} by desk undo {other}\nsubmit {name} to desk for {name}") == "nothing"
+}
+
 table LineEnd | text: Str {
   lf          | "\n"
   cr_lf       | "\r\n"
