@@ -98,7 +98,7 @@ word, and is declared before it's used. Time is in ticks, and a message takes on
 
 | Line | Meaning |
 |-|-|
-| `offices NAME...` | Declares offices. |
+| `offices NAME...` | Declares offices. None can be called `itself` or `again`. |
 | `step NAME by OFFICE [or OFFICE]... undo NAME` | Declares a step, its alternate offices and its undo. |
 | `step NAME by OFFICE [or OFFICE]... irreversible` | Declares a step that can't be undone. |
 | `submit APPLICATION to OFFICE [at TICK] for STEP...` | Hands in an application, by default at tick 0. |

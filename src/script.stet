@@ -84,7 +84,10 @@ fn read_tick(edit line: Line) -> Tick { line.whole_number(0, max_number) }
 // offices NAME...
 fn Script.read_offices(edit self, edit line: Line) {
   loop {
-    _ = read_new_name(edit line, edit @offices, "office")
+    name = read_new_name(edit line, edit @offices, "office")
+
+    // The trace has these words where it could also have an office's name.
+    if name is "itself" | "again" { fail line.error("an office can't be called \"{name}\"") }
     if line.is_finished() { return }
   }
 }
