@@ -85,6 +85,45 @@ test "an office can't be called itself or again" with scenarios {
   })
 }
 
+test "columns line up for wide characters and combining accents" with scenarios {
+  names = """
+    offices desk 登記所 cafe\u{301}
+    step itself by 登記所 undo again
+    step inspect by cafe\u{301} undo cancel
+    submit パン屋 to desk for itself inspect
+    submit shop to desk at 9999 for inspect
+    """
+  trace = """
+       0  パン屋  desk    takes in the application
+       0  パン屋  desk    saves slip 1 [to do: itself, inspect]
+       0  パン屋  desk    offers slip 1 to 登記所 for itself
+       1  パン屋  登記所  accepts slip 1 and does itself
+       1  パン屋  登記所  saves slip 2 [to do: inspect; way back: again at 登記所]
+       1  パン屋  登記所  offers slip 2 to cafe\u{301} for inspect
+       2  パン屋  desk    hears that 登記所 accepted slip 1, and drops its copy
+       2  パン屋  cafe\u{301}    accepts slip 2 and does inspect
+       2  パン屋  cafe\u{301}    saves slip 3 [completed]
+       3  パン屋  登記所  hears that cafe\u{301} accepted slip 2, and drops its copy
+    9999  shop    desk    takes in the application
+    9999  shop    desk    saves slip 1 [to do: inspect]
+    9999  shop    desk    offers slip 1 to cafe\u{301} for inspect
+    10000  shop    cafe\u{301}    accepts slip 1 and does inspect
+    10000  shop    cafe\u{301}    saves slip 2 [completed]
+    10001  shop    desk    hears that cafe\u{301} accepted slip 1, and drops its copy
+
+    パン屋: completed
+      itself by 登記所
+      inspect by cafe\u{301}
+
+    shop: completed
+      inspect by cafe\u{301}
+
+    """
+  with_tool(() => {
+    expect run_command("", input: names) == CommandResult { stdout: trace }
+  })
+}
+
 test "a seed repeats its chaos" with scenarios {
   with_tool(() => {
     write_file("storm", "{bakery}\nchaos 40 percent until 200")
