@@ -41,6 +41,9 @@ bakery: completed
   reserve-name by annex
 ```
 
+Names are padded to the widest as a terminal shows it, where a wide character takes two columns and a
+combining accent takes none. A tick over 9999 pushes its line to the right.
+
 It exits with 0 once the script has been played, however the applications ended, with 2 for a wrong
 option or script, and with 3 if output was lost. A closed pipe, as after `| head`, ends it with 141.
 

@@ -1,5 +1,6 @@
 // Plays a script on the network, and traces what happens. It decides when messages arrive, but
 // never where a slip goes.
+import unicode
 import ./agenda { Agenda }
 import ./faults { Faults }
 import ./network { MessageId, Network }
@@ -43,7 +44,7 @@ pub fn run<E>(script: Script, seed: Int, print: fn(Str) fails E) {
   print(simulation.summary(script))
 }
 
-fn widest(names: Set<Text>) -> Int { names.map(name => name.char_count()).max() else 0 }
+fn widest(names: Set<Text>) -> Int { names.map(name => unicode.display_width(name)).max() else 0 }
 
 fn Simulation.new(script: Script, seed: Int) -> Simulation {
   var simulation = Simulation {
@@ -258,8 +259,8 @@ fn Simulation.note_save(edit self, event: Event) {
 
 fn Simulation.note(edit self, application: Str, office: Str, text: Str) {
   tick = "{@agenda.now}".pad_start(4)
-  @unprinted.add("{tick}  {application.pad_end(@application_width)}  ")
-  @unprinted.add("{office.pad_end(@office_width)}  {text}\n")
+  @unprinted.add("{tick}  {unicode.pad_end(application, @application_width)}  ")
+  @unprinted.add("{unicode.pad_end(office, @office_width)}  {text}\n")
 }
 
 fn Simulation.summary(self, script: Script) -> Text {
