@@ -486,5 +486,10 @@ test "late withdrawals are the first remarks, in the order of the submit lines" 
 
 test "a withdrawal that was never taken in isn't called late" {
   output = play(["crash desk at 10 down forever", "withdraw bakery at 20"])
-  expect output.ends_with("{completed}\n\nThe office desk is down for good.")
+  expect output.ends_with("""
+    {completed}
+
+    The withdrawal of bakery was never taken in.
+    The office desk is down for good.
+    """)
 }

@@ -363,3 +363,104 @@ test "a slip that had unwound stays so, and notices are repeated after a restart
 
     """
 }
+
+test "the summary says once that a withdrawal at a closed office was never taken in" {
+  output = play("""
+    offices desk registry permits
+    step reserve by registry undo release
+    step permit by permits irreversible
+    submit shop to desk for reserve permit
+    crash permits at 0 down 10
+    crash desk at 3 down forever
+    withdraw shop at 4
+    withdraw shop at 5
+    """)
+  expect output == """
+       0  shop  desk      takes in the application
+       0  shop  desk      saves slip 1 [to do: reserve, permit]
+       0  shop  desk      offers slip 1 to registry for reserve
+       0        permits   !! crashes, and is down for 10 ticks
+       1  shop  registry  accepts slip 1 and does reserve
+       1  shop  registry  saves slip 2 [to do: permit; way back: release at registry]
+       1  shop  registry  offers slip 2 to permits for permit
+       2  shop  desk      hears that registry accepted slip 1, and drops its copy
+       2  shop            !! the offer of slip 2 from registry to permits finds the office down
+       3        desk      !! crashes, and is down for good
+       4  shop  desk      is down, so a person waits at the door
+       5  shop  desk      is down, so a person waits at the door
+       5  shop  registry  has no answer, and offers slip 2 to permits again
+       6  shop            !! the offer of slip 2 from registry to permits finds the office down
+      10        permits   restarts
+      13  shop  registry  has no answer, and offers slip 2 to permits again
+      14  shop  permits   accepts slip 2 and does permit
+      14  shop  permits   saves slip 3 [completed]
+      15  shop  registry  hears that permits accepted slip 2, and drops its copy
+
+    shop: completed
+      reserve by registry
+      permit by permits
+
+    The withdrawal of shop was never taken in.
+    The office desk is down for good.
+
+    """
+}
+
+test "withdrawals that were never taken in are listed after late ones, and before other remarks" {
+  output = play("""
+    offices desk registry annex
+    step reserve by registry undo release
+    submit shop to desk at 5 for reserve
+    submit bakery to desk at 5 for reserve
+    submit kiosk to annex at 5 for reserve
+    submit garage to annex at 5 for reserve
+    crash annex at 0 down forever
+    withdraw kiosk at 6
+    withdraw shop at 1
+    withdraw bakery at 1
+    withdraw bakery at 20
+    lose refusal
+    """)
+  expect output == """
+       0          annex     !! crashes, and is down for good
+       1  shop              (a person finds nothing to withdraw)
+       1  bakery            (a person finds nothing to withdraw)
+       5  shop    desk      takes in the application
+       5  shop    desk      saves slip 1 [to do: reserve]
+       5  shop    desk      offers slip 1 to registry for reserve
+       5  bakery  desk      takes in the application
+       5  bakery  desk      saves slip 1 [to do: reserve]
+       5  bakery  desk      offers slip 1 to registry for reserve
+       5  kiosk   annex     is down, so a person waits at the door
+       5  garage  annex     is down, so a person waits at the door
+       6  kiosk   annex     is down, so a person waits at the door
+       6  shop    registry  accepts slip 1 and does reserve
+       6  shop    registry  saves slip 2 [completed]
+       6  bakery  registry  accepts slip 1 and does reserve
+       6  bakery  registry  saves slip 2 [completed]
+       7  shop    desk      hears that registry accepted slip 1, and drops its copy
+       7  bakery  desk      hears that registry accepted slip 1, and drops its copy
+      20  bakery  desk      takes in the withdrawal
+      20  bakery  desk      sends a notice to registry
+      21  bakery  registry  learns of the withdrawal from desk
+      21  bakery  registry  answers the notice from desk
+      22  bakery  desk      hears that registry has the notice
+
+    shop: completed
+      reserve by registry
+
+    bakery: completed
+      reserve by registry
+
+    kiosk: never taken in
+
+    garage: never taken in
+
+    The withdrawal of bakery came too late.
+    The withdrawal of shop was never taken in.
+    The withdrawal of kiosk was never taken in.
+    The office annex is down for good.
+    The fault on line 12 never struck.
+
+    """
+}
