@@ -36,6 +36,28 @@ pub fn audit(output: Str, offices: [Text], application: Application, steps: [Ste
     == (not seen.knowing.is_empty() and (ending == "completed" or not seen.can_go_back))
 }
 
+// The remarks on withdrawals come first. After any late ones, they name each application that the
+// script withdraws and whose withdrawal the trace doesn't take in, in the order of submit lines.
+pub fn audit_withdrawal_remarks(script: Str, output: Str) {
+  commands = script.lines().map(line => line.words().list())
+  events = output.lines().map(line => line.words().list())
+  var expected = List<Text>()
+  for command in commands {
+    ["submit", name, ..] = command[..] else continue
+    has_tried = commands.any(words => words[..] is ["withdraw", who, ..] and who == name)
+    was_taken_in =
+      events.any(words => words[..] is [_, who, _, "takes", "in", "the", "withdrawal"] and who == name)
+    if has_tried and not was_taken_in {
+      expected.push("The withdrawal of {name} was never taken in.")
+    }
+  }
+
+  remarks = output.lines().filter(line => line.starts_with("The ")).map(line => "{line}")
+  late = remarks.count(remark => remark.ends_with("came too late."))
+  expect remarks.filter(remark => remark.ends_with("never taken in.")) == expected
+  expect remarks[late..late + expected.size] == expected
+}
+
 // Also expects that no office does anything while it's down.
 fn offices_down_at_end(output: Str) -> Set<Text> {
   var down = Set<Text>()

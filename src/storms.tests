@@ -1,6 +1,6 @@
 // Plays generated scripts, and judges them only by what they print.
 import random
-import ./audit { audit }
+import ./audit { audit, audit_withdrawal_remarks }
 import ./coordinator { Application, Closings, Refusal, Resume, Step }
 import ./repeats
 import ./script
@@ -125,7 +125,7 @@ fn draw_withdrawals(edit rng: random.Rng) -> Text {
   text
 }
 
-// Returns the output, once its timing has been checked.
+// Returns the output, once its timing and its remarks on withdrawals have been checked.
 fn play(lines: Str, seed: Int) -> Text {
   var output = ""
   simulation.run(
@@ -135,6 +135,7 @@ fn play(lines: Str, seed: Int) -> Text {
   )
   timekeeper.check(output)
   repeats.check(output)
+  audit_withdrawal_remarks(lines, output)
   output
 }
 
