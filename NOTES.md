@@ -24,6 +24,8 @@
 12. If my slip can't be sent to the office that a person named, it stays exactly as it was, and can
     still be resumed.
 13. A script means the same, whichever of the three line ends each line has.
+14. If I tried to withdraw, and no withdrawal of mine was taken in, the summary says so, and otherwise
+    it doesn't.
 
 ## Other rules
 - An office can refuse an undo. The slip then waits for a person, and the undo is never skipped.

@@ -92,6 +92,9 @@ good is still *waiting for a person*, though nobody can resume it. A trace has n
   If a holder that didn't know had already turned it back, it's *unwound*.
 - Once an irreversible step has been done, or the slip is completed, a withdrawal stops nothing, and
   the summary says that it came too late. That can happen while the news is on its way.
+- If an applicant tried to withdraw, and none of their withdrawals was taken in, the summary says so
+  once, however the application ended. These remarks follow those on withdrawals that came too late,
+  in the order of the submit lines.
 
 ## Scripts
 
@@ -193,6 +196,7 @@ These start from a withdrawal that an office has taken in. That it does take one
   notice on time, so that slips do come to rest and withdrawals become known once the faults stop.
 - That a withdrawal is taken in when it should be and at the right office, that notices go to just the
   listed offices and in order, and that a refusal because of a withdrawal uses up no scripted one.
+- That the summary names just the withdrawals that were never taken in.
 - That the office that a resume names is the one that the holder is told, even after a wait at its
   door.
 - That the summary is exactly what a central coordinator would report, despite crashes and a bad

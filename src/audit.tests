@@ -45,8 +45,9 @@ pub fn audit_withdrawal_remarks(script: Str, output: Str) {
   for command in commands {
     ["submit", name, ..] = command[..] else continue
     has_tried = commands.any(words => words[..] is ["withdraw", who, ..] and who == name)
-    was_taken_in =
-      events.any(words => words[..] is [_, who, _, "takes", "in", "the", "withdrawal"] and who == name)
+    was_taken_in = events.any(
+      words => words[..] is [_, who, _, "takes", "in", "the", "withdrawal"] and who == name
+    )
     if has_tried and not was_taken_in {
       expected.push("The withdrawal of {name} was never taken in.")
     }

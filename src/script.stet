@@ -23,6 +23,7 @@ pub data Script {
   actions: Set<Text> = Set(),  // the names of the steps, and of what undoes them
   applications: Set<ApplicationName> = Set(),
   submitted_to: Map<ApplicationName, OfficeName> = Map(),
+  to_withdraw: Set<ApplicationName> = Set(),  // those that have a withdraw line
   cues: List<(Tick, Cue)> = [],
   faults: List<Fault> = [],
   chaos: Chaos? = none,
@@ -145,6 +146,7 @@ fn Script.read_resume(edit self, edit line: Line) {
 fn Script.read_withdraw(edit self, edit line: Line) {
   application = @read_application(edit line)
   line.keyword("at")
+  @to_withdraw.add(application)
   @cues.push((read_tick(edit line), :withdraw(application, @submitted_to[application])))
 }
 

@@ -280,6 +280,12 @@ fn Simulation.summary(self, script: Script) -> Text {
     }
   }
 
+  for application in script.applications {
+    if script.to_withdraw.has(application) and not @network.withdrawn_at.has(application) {
+      remarks.add("The withdrawal of {application} was never taken in.\n")
+    }
+  }
+
   for office in script.offices {
     if @outages.is_down_for_good(office) { remarks.add("The office {office} is down for good.\n") }
   }
