@@ -1,9 +1,7 @@
 # Notes
 
 ## Open questions about the spec
-- May a person send a refused undo to another office that its step lists? The ticket on resuming says
-  that any listed office will do, but rule 4 has each step undone by the office that did it. Rule 4
-  is kept, so naming any other office for an undo leaves the slip waiting.
+None.
 
 ## Rules that must always hold
 1. My application is never lost: an office keeps its copy until the next has accepted it.
@@ -35,7 +33,7 @@
   refuses again, only those listed after it are asked, and then the slip waits again.
 - For a refused undo, a person can name only the office that did the step.
 - Silence isn't a refusal, so neither a resume nor a withdrawal moves a slip whose offer has no
-  answer. The silent office may have done the step.
+  answer. The silent office may have done the step, and nobody can vouch that it didn't.
 - An office does a step, records its answer and takes the slip in one save, and a crash loses nothing
   that was saved.
 - Reversible steps keep the order in which they were submitted, and so do irreversible ones.
