@@ -1,0 +1,67 @@
+// Scripts in which restarted offices have requests for one that has closed for good.
+import ./script
+import ./simulation
+
+fn play(text: Str) -> Text {
+  var output = ""
+  simulation.run(script.parse(text), 1, lines => output.add(lines))
+  output
+}
+
+test "offices that wait on a closed one say so once, in turn" {
+  output = play("""
+    offices registry desk0 desk1
+    step reserve by registry undo release
+    crash registry at 0 down forever
+    submit shop0 to desk0 for reserve
+    submit shop1 to desk1 for reserve
+    submit shop2 to desk0 for reserve
+    submit shop3 to desk1 for reserve
+    crash desk0 at 2 down 5
+    crash desk1 at 2 down 5
+    crash desk0 at 1000 down 5
+    crash desk1 at 1000 down 5
+    """)
+  expect output == """
+       0         registry  !! crashes, and is down for good
+       0  shop0  desk0     takes in the application
+       0  shop0  desk0     saves slip 1 [to do: reserve]
+       0  shop0  desk0     offers slip 1 to registry for reserve
+       0  shop1  desk1     takes in the application
+       0  shop1  desk1     saves slip 1 [to do: reserve]
+       0  shop1  desk1     offers slip 1 to registry for reserve
+       0  shop2  desk0     takes in the application
+       0  shop2  desk0     saves slip 1 [to do: reserve]
+       0  shop2  desk0     offers slip 1 to registry for reserve
+       0  shop3  desk1     takes in the application
+       0  shop3  desk1     saves slip 1 [to do: reserve]
+       0  shop3  desk1     offers slip 1 to registry for reserve
+       1  shop0            !! the offer of slip 1 from desk0 to registry finds the office down
+       1  shop1            !! the offer of slip 1 from desk1 to registry finds the office down
+       1  shop2            !! the offer of slip 1 from desk0 to registry finds the office down
+       1  shop3            !! the offer of slip 1 from desk1 to registry finds the office down
+       2         desk0     !! crashes, and is down for 5 ticks
+       2         desk1     !! crashes, and is down for 5 ticks
+       7         desk0     restarts
+       7         desk1     restarts
+       7  shop0  desk0     keeps offering slip 1 to registry (not shown)
+       7  shop1  desk1     keeps offering slip 1 to registry (not shown)
+       8  shop2  desk0     keeps offering slip 1 to registry (not shown)
+       8  shop3  desk1     keeps offering slip 1 to registry (not shown)
+    1000         desk0     !! crashes, and is down for 5 ticks
+    1000         desk1     !! crashes, and is down for 5 ticks
+    1005         desk0     restarts
+    1005         desk1     restarts
+
+    shop0: stuck at desk0, on its way to registry for reserve
+
+    shop1: stuck at desk1, on its way to registry for reserve
+
+    shop2: stuck at desk0, on its way to registry for reserve
+
+    shop3: stuck at desk1, on its way to registry for reserve
+
+    The office registry is down for good.
+
+    """
+}

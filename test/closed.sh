@@ -1,0 +1,39 @@
+#!/bin/sh
+# Plays scripts in which many slips wait on an office that has closed for good. Each takes seconds,
+# and would take minutes if the repeats that the trace doesn't show were played one by one.
+set -eu
+ulimit -t 40
+
+# desks COUNT
+desks() {
+  echo "offices registry $(seq -f desk%g -s ' ' 0 $(($1 - 1)))"
+  echo 'step reserve by registry undo release'
+}
+
+# Each of 100 desks takes in 1,000 applications, and restarts 1,000 times.
+restarts() {
+  seq 0 99999 | awk '{
+    print "submit shop" $1 " to desk" $1 % 100 " for reserve"
+    print "crash desk" $1 % 100 " at " 1000 * (int($1 / 100) + 1) " down 5"
+  }'
+}
+
+# check SCRIPT CHECKSUM: the checksums come from playing every repeat.
+check() {
+  sum=$("$PROGRAM" "$1" | cksum)
+  [ "$sum" = "$2" ] || { echo "$1 printed something else: $sum"; exit 1; }
+}
+
+{ desks 100; echo 'crash registry at 0 down forever'; restarts; } > restarts
+check restarts '2543650761 50947589'
+
+{
+  desks 30
+  seq 0 29 | awk '{ print "step file" $1 " by desk" $1 " undo unfile" $1 }'
+  echo 'crash registry at 0 down forever'
+  echo 'chaos 5 percent until 1000000'
+  seq 0 99999 | awk '{
+    print "submit shop" $1 " to desk" $1 % 30 " at " 10 * $1 " for file" $1 % 30 " reserve"
+  }'
+} > chaos
+check chaos '3651062989 65561333'
