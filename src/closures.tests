@@ -1,4 +1,5 @@
 // Scripts in which restarted offices have requests for one that has closed for good.
+import random
 import ./script
 import ./simulation
 
@@ -6,6 +7,50 @@ fn play(text: Str) -> Text {
   var output = ""
   simulation.run(script.parse(text), 1, lines => output.add(lines))
   output
+}
+
+const desks: List<Text> = ["north", "south", "east"]
+
+const town = """
+  offices north south east registry
+  step file by north or south undo unfile
+  step reserve by registry undo release
+  step check by south or east undo uncheck
+  step permit by east or north irreversible
+
+  """
+
+const workflows: List<Text> = ["reserve", "file reserve", "file reserve check", "check permit"]
+
+// The registry closes early on, often before its answers have arrived. Applications, withdrawals,
+// late answers and slips on their way back then reach desks that are going through their backlogs.
+// `size` is the number of applications, and of scripted crashes.
+pub fn draw_closure(edit rng: random.Rng, size: Int) -> Text {
+  span = size * [3, 10, size][rng.below(3)]
+  closing = rng.below([2, size][rng.below(2)])
+  var text = "{town}crash registry at {closing} down forever\n"
+  for number in 0..size {
+    tick = rng.below([closing + 1, closing + 1, span][rng.below(3)])
+    steps = workflows[rng.below(4)]
+    text.add("submit shop{number} to {desks[rng.below(3)]} at {tick} for {steps}\n")
+    text.add("crash {desks[rng.below(3)]} at {rng.below(span)} down {1 + rng.below(3)}\n")
+    text.add(match rng.below(8) {
+      0 => "withdraw shop{number} at {tick + rng.below(3)}\n"
+      1 => "withdraw shop{number} at {rng.below(span)}\n"
+      2 =>
+        "refuse check for shop{number}\ndelay refusal by {1 + rng.below(span)} for shop{number}\n"
+      3 => "refuse permit for shop{number} times 1\nresume shop{number} at {rng.below(span)}\n"
+      4 => "lose offer for shop{number} times {1 + rng.below(9)}\n"
+      else => ""
+    })
+
+    if rng.chance(0.6) {
+      text.add("delay message by {1 + rng.below(span)} from registry for shop{number} times 9\n")
+    }
+  }
+
+  if rng.chance(0.5) { text.add("chaos {rng.below(10)} percent until {span}\n") }
+  text
 }
 
 test "offices that wait on a closed one say so once, in turn" {

@@ -1,3 +1,5 @@
+import random
+import ./closures { draw_closure }
 import ./script { parse }
 
 const town = """
@@ -492,4 +494,19 @@ test "a withdrawal that was never taken in isn't called late" {
     The withdrawal of bakery was never taken in.
     The office desk is down for good.
     """)
+}
+
+// A job either prints a line, or is one of the few that a printed event leaves behind, such as a
+// timer for an offer that has since been answered.
+test "the work of a run is in proportion to its trace" (seed: u32) {
+  var rng = random.new(seed), jobs = 0, lines = 0
+  var simulation = Simulation(parse(draw_closure(edit rng, 600)), seed)
+  while simulation.agenda.next() is some(job) {
+    simulation.perform(job)
+    jobs += 1
+    lines += simulation.unprinted.count("\n")
+    simulation.unprinted.clear()
+  }
+
+  expect jobs <= 2 * lines
 }
