@@ -10,7 +10,7 @@ fn Network.settle(edit self, refuser: Str = "") {
 }
 
 fn Network.repeat_requests(edit self, office: Str) {
-  turns = @offices[office].outbox.size
+  turns = @offices[office].outbox.size()
   for _ in 0..turns {
     if @take_turn(office) is some(request) { _ = @repeat(office, request) }
   }

@@ -2,6 +2,7 @@
 // reach it. Each method is one save: a crash comes before it or after it, and never in the middle.
 part duties
 
+import ./outbox { Outbox }
 import ./slip { ApplicationName, OfficeName, Slip, Step, Task }
 
 // How many ticks an office waits for an answer. The wait doubles with each repeat of the request.
@@ -63,7 +64,7 @@ pub type Office {
   // These are never forgotten, since a repeat of an offer can arrive at any later time.
   pub readonly answers: Map<OfferId, Verdict> = Map(),
   // The requests to go through after a restart. One that's been answered is dropped on its turn.
-  pub readonly outbox: Deque<Request> = Deque(),
+  pub readonly outbox: Outbox = Outbox(),
   // For each application that was handed in here, the offices that its steps list.
   pub readonly taken_in: Map<ApplicationName, List<OfficeName>> = Map(),
   // The applications that the office knows to be withdrawn. It never forgets one.
@@ -242,15 +243,18 @@ pub fn Office.take_turn(edit self) -> Request? {
   claim @outbox.items() == if result is some(kept) { waiting[1..] + [kept] } else { waiting[1..] }
   claim if result is some(kept) { kept == waiting[0] }
 
-  request = @outbox[0]
+  request = @outbox.first()
   is_answered = match request {
     :offer(id) => @unanswered(id) is none
     :notice(id) => not @notices.has(id)
   }
 
-  @outbox.pop_front()
-  if is_answered { return none }
-  @outbox.push_back(request)
+  if is_answered {
+    @outbox.pop_front()
+    return none
+  }
+
+  @outbox.rotate(1)
   request
 }
 

@@ -168,7 +168,7 @@ fn Simulation.crash(edit self, application: Str, office: Str, downtime: Downtime
 fn Simulation.restart(edit self, office: Str) {
   if not @outages.end_if_due(office, @agenda.now) { return }
   @note("", office, "restarts")
-  turns = @network.offices[office].outbox.size
+  turns = @network.offices[office].outbox.size()
   @agenda.add(0, :backlog(Backlog { office, turns, crash_count: @outages.crash_count(office) }))
   for errand in @at_door.swap_remove(office) else [] { @follow(errand) }
 }

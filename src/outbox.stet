@@ -1,0 +1,163 @@
+// The requests that an office goes through after a restart, in the order of their turns.
+//
+// It's a queue, but it's kept as a balanced tree (a treap), so that any number of requests can go
+// to the back at once. The simulation does that with those that it has muted, whose turns would
+// show nothing. Muting never changes what's in the queue, or its order.
+import splitmix
+import ./office { Request }
+
+// Requests are numbered as they're pushed.
+type Id = Size
+
+data Entry { id: Id, request: Request, is_muted: Bool = false }
+
+type Tree = empty | node(Node)
+
+type Node { before: Tree, entry: Entry, after: Tree, size: Size, muted_at_front: Size }
+  claim @size == @before.size() + 1 + @after.size()
+
+// An entry's parent in the tree, and how many places after it the entry is. The root's is stale.
+data Link { parent: Id, offset: Int }
+
+pub type Outbox {
+  tree: Tree = :empty,
+  links: List<Link> = [],  // by id
+  muted: Map<Request, Id> = Map(),
+}
+
+pub spec fn Outbox.items(self) -> [Request] { @tree.items() }
+pub spec fn Outbox.has(self, request: Request) -> Bool { @items().has(request) }
+
+pub fn Outbox.new() -> Outbox { Outbox {} }
+pub fn Outbox.size(self) -> Size { @tree.size() }
+pub fn Outbox.first(self) -> Request { @tree.entry_at(0).request }
+
+// How many requests come before the first that isn't muted.
+pub fn Outbox.muted_at_front(self) -> Size { @tree.muted_at_front() }
+
+pub fn Outbox.push_back(edit self, take request: Request) {
+  entry = Entry { id: @links.size, request }
+  @links.push(Link { parent: entry.id, offset: 0 })
+  last = branch(:empty, entry, :empty, edit @links)
+  @tree = join(replace(edit @tree, :empty), last, edit @links)
+}
+
+pub fn Outbox.pop_front(edit self) {
+  require @size() > 0 and @muted_at_front() == 0
+
+  @tree = split(replace(edit @tree, :empty), 1, edit @links).1
+}
+
+// Moves the first `count` requests to the back.
+pub fn Outbox.rotate(edit self, count: Size) {
+  require count <= @size()
+
+  (front, rest) = split(replace(edit @tree, :empty), count, edit @links)
+  @tree = join(rest, front, edit @links)
+}
+
+pub fn Outbox.mute_last(edit self) {
+  last = @size() - 1
+  entry = @tree.entry_at(last)
+  @muted[entry.request] = entry.id
+  @tree = with_muting(replace(edit @tree, :empty), last, true, edit @links)
+}
+
+// Does nothing unless the request is muted.
+pub fn Outbox.unmute(edit self, request: Request) {
+  id = @muted.swap_remove(request) else return
+  at = @position(id)
+  @tree = with_muting(replace(edit @tree, :empty), at, false, edit @links)
+}
+
+fn Outbox.position(self, id: Id) -> Int {
+  :node(root) = @tree else panic("a muted request is never popped")
+  var position: Int = root.before.size(), link = Link { parent: id, offset: 0 }
+  while link.parent != root.entry.id {
+    link = @links[link.parent]
+    position += link.offset
+  }
+
+  position
+}
+
+spec fn Tree.items(self) -> [Request] {
+  :node(node) = self else return []
+  node.before.items() + [node.entry.request] + node.after.items()
+}
+
+fn Tree.size(self) -> Size {
+  if self is :node(node) { node.size } else { 0 }
+}
+
+fn Tree.muted_at_front(self) -> Size {
+  if self is :node(node) { node.muted_at_front } else { 0 }
+}
+
+fn Tree.entry_at(self, at: Int) -> read Entry {
+  :node(node) = self else panic("the outbox has no such request")
+  middle = node.before.size()
+  if at < middle { return node.before.entry_at(at) }
+  if at > middle { node.after.entry_at(at - middle - 1) } else { node.entry }
+}
+
+// The highest entry is the root. Since heights are as good as random, the tree stays shallow.
+fn Tree.height(self) -> u64 {
+  if self is :node(node) { splitmix.mix(u64(node.entry.id)) } else { 0 }
+}
+
+// Every node is made here, which keeps the counts and the links true.
+fn branch(take before: Tree, take entry: Entry, take after: Tree, edit links: List<Link>) -> Tree {
+  if before is :node(child) {
+    links[child.entry.id] = Link { parent: entry.id, offset: -1 - child.after.size() }
+  }
+
+  if after is :node(child) {
+    links[child.entry.id] = Link { parent: entry.id, offset: 1 + child.before.size() }
+  }
+
+  var muted_at_front = before.muted_at_front()
+  if muted_at_front == before.size() and entry.is_muted {
+    muted_at_front += 1 + after.muted_at_front()
+  }
+
+  size = before.size() + 1 + after.size()
+  :node(Node { before, entry, after, size, muted_at_front })
+}
+
+fn join(take front: Tree, take back: Tree, edit links: List<Link>) -> Tree {
+  if front is :empty { return back }
+  if back is :empty { return front }
+  if front.height() > back.height() {
+    :node(Node { before, entry, after, .. }) = take front else panic("it isn't empty")
+    branch(before, entry, join(after, back, edit links), edit links)
+  } else {
+    :node(Node { before, entry, after, .. }) = take back else panic("it isn't empty")
+    branch(join(front, before, edit links), entry, after, edit links)
+  }
+}
+
+// Returns the first `count` entries, and the rest.
+fn split(take tree: Tree, count: Int, edit links: List<Link>) -> (Tree, Tree) {
+  :node(Node { before, entry, after, .. }) = take tree else return (:empty, :empty)
+  middle = before.size()
+  if count <= middle {
+    (front, rest) = split(before, count, edit links)
+    (front, branch(rest, entry, after, edit links))
+  } else {
+    (rest, back) = split(after, count - middle - 1, edit links)
+    (branch(before, entry, rest, edit links), back)
+  }
+}
+
+fn with_muting(take tree: Tree, at: Int, is_muted: Bool, edit links: List<Link>) -> Tree {
+  :node(Node { before, entry, after, .. }) = take tree else panic("the outbox has no such request")
+  middle = before.size()
+  if at < middle {
+    branch(with_muting(before, at, is_muted, edit links), entry, after, edit links)
+  } else if at > middle {
+    branch(before, entry, with_muting(after, at - middle - 1, is_muted, edit links), edit links)
+  } else {
+    branch(before, Entry { ..entry, is_muted }, after, edit links)
+  }
+}
