@@ -1,7 +1,7 @@
 // Plays a script on the network, and traces what happens. It decides when messages arrive, but
 // never where a slip goes.
 import unicode
-import ./agenda { Agenda }
+import ./agenda { Agenda, Beat }
 import ./faults { Faults }
 import ./network { MessageId, Network }
 import ./office { Event, Message, Request, Verdict, first_wait, next_wait }
@@ -15,10 +15,14 @@ const travel_ticks = 1
 // An office's wait for the answer to a request. It isn't saved, so it's void after another crash.
 data Timer { office: OfficeName, request: Request, next_wait: Tick, crash_count: Int }
 
-// How much of its outbox a restarted office has yet to go through. Another crash voids this too.
-data Backlog { office: OfficeName, turns: Int, crash_count: Int }
+// A restarted office has `turns` requests of its outbox to go through, one a tick from `next_turn`.
+// The simulation sleeps through the turns that would show nothing, and catches up when it wakes.
+data Backlog { beat: Beat, turns: Int, next_turn: Tick, wakes_at: Tick }
 
-type Job = cue(Cue) | arrival(MessageId) | timeout(Timer) | restart(OfficeName) | backlog(Backlog)
+// The time to look at a backlog. Another crash voids this too, and so does waking early.
+data Alarm { office: OfficeName, crash_count: Int }
+
+type Job = cue(Cue) | arrival(MessageId) | timeout(Timer) | restart(OfficeName) | alarm(Alarm)
 
 type Simulation {
   network: Network,
@@ -26,6 +30,7 @@ type Simulation {
   outages: Outages = Outages(),
   agenda: Agenda<Job> = Agenda(),
   at_door: Map<OfficeName, List<Cue>> = Map(),  // the errands that wait for a restart, in order
+  backlogs: Map<OfficeName, Backlog> = Map(),
   endless: Set<Request> = Set(),  // those that the trace has said will never be answered
   application_width: Int,
   office_width: Int,
@@ -66,8 +71,9 @@ fn Simulation.perform(edit self, job: Job) {
       @repeat(timer.office, timer.request, timer.next_wait)
     }
     :restart(office) => @restart(office)
-    :backlog(backlog) => if backlog.crash_count == @outages.crash_count(backlog.office) {
-      @work_off(backlog)
+    :alarm(alarm) => if alarm.crash_count == @outages.crash_count(alarm.office)
+        and @backlogs.get(alarm.office)?.wakes_at == @agenda.now {
+      @work_off(alarm.office)
     }
   }
 }
@@ -83,6 +89,7 @@ fn Simulation.follow(edit self, cue: Cue) {
 
 fn Simulation.submit(edit self, application: Str, office: Str, steps: [Step]) {
   if not @get_in(application, office, :submit(application, office, steps)) { return }
+  @wake(office)
   outcome = @network.submit(application, steps, office)
   @note(application, office, "takes in the application")
   @note_save(outcome.event)
@@ -94,6 +101,7 @@ fn Simulation.resume(edit self, application: Str, named: OfficeName?) {
     else return @note(application, "", "(a person finds nothing to resume)")
 
   if not @get_in(application, office, :resume(application, named)) { return }
+  @wake(office)
   outcome = @network.resume(application, office, named) else {
     to = named else panic("the holder has the newest slip, and can always ask again")
     return @note(application, office, "can't send the slip to {to}, so it goes on waiting")
@@ -106,6 +114,7 @@ fn Simulation.resume(edit self, application: Str, named: OfficeName?) {
 
 fn Simulation.withdraw(edit self, application: Str, office: Str) {
   if not @get_in(application, office, :withdraw(application, office)) { return }
+  @wake(office)
   outcome = @network.withdraw(application, office)
     else return @note(application, "", "(a person finds nothing to withdraw)")
 
@@ -139,6 +148,7 @@ fn Simulation.deliver(edit self, id: MessageId) {
     return @crash(application, message.to, downtime, " before it reads the {message.kind().name}")
   }
 
+  @wake(message.to)
   verdict = @verdict_on(message)
   outcome = @network.deliver(id, verdict)
   if outcome.has_learned {
@@ -156,6 +166,8 @@ fn Simulation.deliver(edit self, id: MessageId) {
 }
 
 fn Simulation.crash(edit self, application: Str, office: Str, downtime: Downtime, moment: Str) {
+  @wake(office)
+  @backlogs.swap_remove(office)
   @outages.begin(office, @agenda.now, downtime)
   if downtime is :ticks(ticks) { @agenda.add(ticks, :restart(office), :opening) }
 
@@ -169,18 +181,46 @@ fn Simulation.restart(edit self, office: Str) {
   if not @outages.end_if_due(office, @agenda.now) { return }
   @note("", office, "restarts")
   turns = @network.offices[office].outbox.size()
-  @agenda.add(0, :backlog(Backlog { office, turns, crash_count: @outages.crash_count(office) }))
+  now = @agenda.now
+  @backlogs[office] = Backlog { beat: @agenda.start_beat(), turns, next_turn: now, wakes_at: now }
+  @set_alarm(office, now)
   for errand in @at_door.swap_remove(office) else [] { @follow(errand) }
 }
 
 // Repeats one request a tick, since a whole backlog at once keeps crash-prone offices knocking each
 // other over.
-fn Simulation.work_off(edit self, backlog: Backlog) {
-  for turns in reverse 0..backlog.turns {
-    request = @network.take_turn(backlog.office) else continue
-    @repeat(backlog.office, request, first_wait)
-    return @agenda.add(1, :backlog(Backlog { ..backlog, turns }))
+fn Simulation.work_off(edit self, office: Str) {
+  @wake(office)
+  for turns in reverse 0..@backlogs[office].turns {
+    request = @network.take_turn(office) else continue
+    @repeat(office, request, first_wait)
+    if @endless.has(request) { @network.mute_last(office) }
+    @backlogs[office].turns = turns
+    @backlogs[office].next_turn += 1
+    muted_turns = min(turns, @network.offices[office].outbox.muted_at_front())
+    return @set_alarm(office, @agenda.now + 1 + muted_turns)
   }
+
+  @backlogs.swap_remove(office)
+}
+
+// Catches up on the office's turns that were slept through, and stays awake for the next. This has
+// to come before anything that may add to its outbox, answer a request there, or crash it.
+fn Simulation.wake(edit self, office: Str) {
+  edit backlog = @backlogs.get(office) else return
+  next_turn = @agenda.next_tick_of(backlog.beat)
+  passed = next_turn - backlog.next_turn
+  if passed > 0 { @network.pass_muted_turns(office, passed) }
+  backlog.turns -= passed
+  backlog.next_turn = next_turn
+  if backlog.wakes_at > next_turn { @set_alarm(office, next_turn) }
+}
+
+fn Simulation.set_alarm(edit self, office: Str, tick: Tick) {
+  edit backlog = @backlogs[office]
+  backlog.wakes_at = tick
+  alarm = Alarm { office, crash_count: @outages.crash_count(office) }
+  @agenda.add_on_beat(backlog.beat, tick, :alarm(alarm))
 }
 
 // A scripted refusal is used up only if the office has something to decide.

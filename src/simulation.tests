@@ -510,3 +510,39 @@ test "the work of a run is in proportion to its trace" (seed: u32) {
 
   expect jobs <= 2 * lines
 }
+
+// Plays every turn of every backlog, each as a job that adds the next. It has no beats, no muting
+// and no entry in `backlogs`, so nothing sleeps.
+fn play_every_turn(script: Script, seed: Int) -> Text {
+  var simulation = Simulation(script, seed), turns_left = Map<Text, Int>()
+  while simulation.agenda.next() is some(job) {
+    match job {
+      :restart(office) => if simulation.outages.end_if_due(office, simulation.agenda.now) {
+        simulation.note("", office, "restarts")
+        turns_left[office] = simulation.network.offices[office].outbox.size()
+        crash_count = simulation.outages.crash_count(office)
+        simulation.agenda.add(0, :alarm(Alarm { office, crash_count }))
+        for errand in simulation.at_door.swap_remove(office) else [] { simulation.follow(errand) }
+      }
+      :alarm(Alarm { office, crash_count }) => while crash_count
+            == simulation.outages.crash_count(office)
+          and turns_left[office] > 0 {
+        turns_left[office] -= 1
+        request = simulation.network.take_turn(office) else continue
+        simulation.repeat(office, request, first_wait)
+        simulation.agenda.add(1, job)
+        break
+      }
+      else => simulation.perform(job)
+    }
+  }
+
+  simulation.unprinted + simulation.summary(script)
+}
+
+test "sleeping through turns changes nothing that's printed" (seed: u32) {
+  var rng = random.new(seed), output = ""
+  script = parse(draw_closure(edit rng, each(15, 60)))
+  run(script, seed, text => output.add(text))
+  expect output == play_every_turn(script, seed)
+}
