@@ -22,9 +22,21 @@ const town = """
 
 const workflows: List<Text> = ["reserve", "file reserve", "file reserve check", "check permit"]
 
+// The slip waits at south for an undo by north, and once it's resumed, its offers are lost.
+fn slowly_resumed(application: Str, tick: Int) -> Text {
+  """
+    submit {application} to south for file check permit
+    refuse permit for {application}
+    refuse unfile for {application} times 1
+    resume {application} at {tick}
+    lose offer for {application} since {tick} times 6
+
+    """
+}
+
 // The registry closes early on, often before its answers have arrived. Applications, withdrawals,
-// late answers and slips on their way back then reach desks that are going through their backlogs.
-// `size` is the number of applications, and of scripted crashes.
+// resumes, late answers and slips on their way back then reach desks that are going through their
+// backlogs. `size` is the number of shops, and of the desks' scripted crashes.
 pub fn draw_closure(edit rng: random.Rng, size: Int) -> Text {
   span = size * [3, 10, size][rng.below(3)]
   closing = rng.below([2, size][rng.below(2)])
@@ -39,7 +51,7 @@ pub fn draw_closure(edit rng: random.Rng, size: Int) -> Text {
       1 => "withdraw shop{number} at {rng.below(span)}\n"
       2 =>
         "refuse check for shop{number}\ndelay refusal by {1 + rng.below(span)} for shop{number}\n"
-      3 => "refuse permit for shop{number} times 1\nresume shop{number} at {rng.below(span)}\n"
+      3 => slowly_resumed("cafe{number}", rng.below(span))
       4 => "lose offer for shop{number} times {1 + rng.below(9)}\n"
       else => ""
     })
