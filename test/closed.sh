@@ -37,3 +37,22 @@ check restarts '2543650761 50947589'
   }'
 } > chaos
 check chaos '3651062989 65561333'
+
+# The registry accepts every slip before it closes, and its answers straggle in.
+{
+  desks 100
+  echo 'crash registry at 2 down forever'
+  restarts
+  seq 0 99999 | awk '{ print "delay acceptance by " 1 + $1 * 7919 % 1000000 " for shop" $1 }'
+} > answers
+check answers '1464851989 69644154'
+
+# Two offers to an open office are 50,000 turns apart, and every answer to either crashes the desk.
+{
+  desks 2
+  echo 'step file by desk1 undo unfile'
+  echo 'crash registry at 0 down forever'
+  echo 'crash desk0 before acceptance down 1 times 200000'
+  seq 0 99999 | awk '{ print "submit shop" $1 " to desk0 for " ($1 % 50000 ? "reserve" : "file") }'
+} > laps
+[ "$("$PROGRAM" laps | grep -c 'desk0 *restarts')" = 200000 ]
