@@ -253,12 +253,9 @@ pub fn Office.take_turn(edit self) -> Request? {
     :notice(id) => not @notices.has(id)
   }
 
-  if is_answered {
-    @outbox.pop_front()
-    return none
-  }
-
-  @outbox.rotate(1)
+  @outbox.pop_front()
+  if is_answered { return none }
+  @outbox.push_back(request)
   request
 }
 

@@ -1,12 +1,12 @@
 // The requests that an office goes through after a restart, in the order of their turns.
 //
-// It's a queue, but it's kept as a balanced tree (a treap), so that any number of requests can go
-// to the back at once. The simulation does that with those that it has muted, whose turns would
-// show nothing. Muting never changes what's in the queue, or its order.
+// The simulation mutes the requests whose turns would show nothing, which never changes what's in
+// the queue or its order. Those are kept in a balanced tree (a treap), so that any number of them
+// can go to the back at once, and one that's answered late can still be found.
 import splitmix
 import ./office { Request }
 
-// Requests are numbered as they're pushed.
+// Requests are numbered as they enter the tree.
 type Id = Size
 
 data Entry { id: Id, request: Request, is_muted: Bool = false }
@@ -21,42 +21,48 @@ data Link { parent: Id, offset: Int }
 
 pub type Outbox {
   tree: Tree = :empty,
-  links: List<Link> = [],  // by id
+  tail: Deque<Request> = Deque(),  // comes after the tree, and is all there is until one is muted
+  links: List<Link> = [],          // by id
   muted: Map<Request, Id> = Map(),
 }
 
-pub spec fn Outbox.items(self) -> [Request] { @tree.items() }
+pub spec fn Outbox.items(self) -> [Request] { @tree.items() + @tail.items() }
 pub spec fn Outbox.has(self, request: Request) -> Bool { @items().has(request) }
 
 pub fn Outbox.new() -> Outbox { Outbox {} }
-pub fn Outbox.size(self) -> Size { @tree.size() }
-pub fn Outbox.first(self) -> Request { @tree.entry_at(0).request }
+pub fn Outbox.size(self) -> Size { @tree.size() + @tail.size }
+
+pub fn Outbox.first(self) -> Request {
+  if @tree is :empty { @tail[0] } else { @tree.entry_at(0).request }
+}
 
 // How many requests come before the first that isn't muted.
 pub fn Outbox.muted_at_front(self) -> Size { @tree.muted_at_front() }
 
-pub fn Outbox.push_back(edit self, take request: Request) {
-  entry = Entry { id: @links.size, request }
-  @links.push(Link { parent: entry.id, offset: 0 })
-  last = branch(:empty, entry, :empty, edit @links)
-  @tree = join(replace(edit @tree, :empty), last, edit @links)
-}
+pub fn Outbox.push_back(edit self, take request: Request) { @tail.push_back(request) }
 
 pub fn Outbox.pop_front(edit self) {
-  require @size() > 0 and @muted_at_front() == 0
+  require @size() > 0
 
-  @tree = split(replace(edit @tree, :empty), 1, edit @links).1
+  if @tree is :empty {
+    @tail.pop_front()
+  } else {
+    @muted.swap_remove(@first())
+    @tree = split(replace(edit @tree, :empty), 1, edit @links).1
+  }
 }
 
 // Moves the first `count` requests to the back.
 pub fn Outbox.rotate(edit self, count: Size) {
   require count <= @size()
 
+  @move_tail_to_tree()
   (front, rest) = split(replace(edit @tree, :empty), count, edit @links)
   @tree = join(rest, front, edit @links)
 }
 
 pub fn Outbox.mute_last(edit self) {
+  @move_tail_to_tree()
   last = @size() - 1
   entry = @tree.entry_at(last)
   @muted[entry.request] = entry.id
@@ -70,8 +76,17 @@ pub fn Outbox.unmute(edit self, request: Request) {
   @tree = with_muting(replace(edit @tree, :empty), at, false, edit @links)
 }
 
+fn Outbox.move_tail_to_tree(edit self) {
+  while @tail.pop_front() is some(request) {
+    entry = Entry { id: @links.size, request }
+    @links.push(Link { parent: entry.id, offset: 0 })
+    last = branch(:empty, entry, :empty, edit @links)
+    @tree = join(replace(edit @tree, :empty), last, edit @links)
+  }
+}
+
 fn Outbox.position(self, id: Id) -> Int {
-  :node(root) = @tree else panic("a muted request is never popped")
+  :node(root) = @tree else panic("a muted request is in the tree")
   var position: Int = root.before.size(), link = Link { parent: id, offset: 0 }
   while link.parent != root.entry.id {
     link = @links[link.parent]

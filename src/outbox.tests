@@ -11,7 +11,7 @@ test "an outbox agrees with a plain list" (seed: u32) {
         outbox.push_back(offer(serial))
         model.push((offer(serial), false))
       }
-      3 => if model.first() is some((_, false)) {
+      3 => if not model.is_empty() {
         outbox.pop_front()
         model.remove(0)
       }
