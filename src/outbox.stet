@@ -30,19 +30,31 @@ pub spec fn Outbox.items(self) -> [Request] { @tree.items() + @tail.items() }
 pub spec fn Outbox.has(self, request: Request) -> Bool { @items().has(request) }
 
 pub fn Outbox.new() -> Outbox { Outbox {} }
-pub fn Outbox.size(self) -> Size { @tree.size() + @tail.size }
+
+pub fn Outbox.size(self) -> Size {
+  claim result == @items().size
+
+  @tree.size() + @tail.size
+}
 
 pub fn Outbox.first(self) -> Request {
+  claim @items().first() == result
+
   if @tree is :empty { @tail[0] } else { @tree.entry_at(0).request }
 }
 
 // How many requests come before the first that isn't muted.
 pub fn Outbox.muted_at_front(self) -> Size { @tree.muted_at_front() }
 
-pub fn Outbox.push_back(edit self, take request: Request) { @tail.push_back(request) }
+pub fn Outbox.push_back(edit self, take request: Request) {
+  claim @items() == (old self).items() + [request]
+
+  @tail.push_back(request)
+}
 
 pub fn Outbox.pop_front(edit self) {
   require @size() > 0
+  claim @items() == (old self).items()[1..]
 
   if @tree is :empty {
     @tail.pop_front()
@@ -55,6 +67,7 @@ pub fn Outbox.pop_front(edit self) {
 // Moves the first `count` requests to the back.
 pub fn Outbox.rotate(edit self, count: Size) {
   require count <= @size()
+  claim @items() == (old self).items()[count..] + (old self).items()[..count]
 
   @move_tail_to_tree()
   (front, rest) = split(replace(edit @tree, :empty), count, edit @links)
@@ -62,6 +75,8 @@ pub fn Outbox.rotate(edit self, count: Size) {
 }
 
 pub fn Outbox.mute_last(edit self) {
+  claim @items() == (old self).items()
+
   @move_tail_to_tree()
   last = @size() - 1
   entry = @tree.entry_at(last)
@@ -71,13 +86,19 @@ pub fn Outbox.mute_last(edit self) {
 
 // Does nothing unless the request is muted.
 pub fn Outbox.unmute(edit self, request: Request) {
+  claim @items() == (old self).items()
+
   id = @muted.swap_remove(request) else return
   at = @position(id)
   @tree = with_muting(replace(edit @tree, :empty), at, false, edit @links)
 }
 
 fn Outbox.move_tail_to_tree(edit self) {
+  claim @tree.items() == (old self).items() and @tail.is_empty()
+
   while @tail.pop_front() is some(request) {
+    invariant @items() == (old self).items()
+
     entry = Entry { id: @links.size, request }
     @links.push(Link { parent: entry.id, offset: 0 })
     last = branch(:empty, entry, :empty, edit @links)
@@ -87,16 +108,19 @@ fn Outbox.move_tail_to_tree(edit self) {
 
 fn Outbox.position(self, id: Id) -> Int {
   :node(root) = @tree else panic("a muted request is in the tree")
-  var position: Int = root.before.size(), link = Link { parent: id, offset: 0 }
-  while link.parent != root.entry.id {
-    link = @links[link.parent]
-    position += link.offset
+  var position: Int = root.before.size(), ancestor = id
+  for _ in 0..root.size {
+    if ancestor == root.entry.id { return position }
+    position += @links[ancestor].offset
+    ancestor = @links[ancestor].parent
   }
 
-  position
+  panic("the links lead to the root")
 }
 
 spec fn Tree.items(self) -> [Request] {
+  claim result.size == @size()
+
   :node(node) = self else return []
   node.before.items() + [node.entry.request] + node.after.items()
 }
@@ -110,6 +134,8 @@ fn Tree.muted_at_front(self) -> Size {
 }
 
 fn Tree.entry_at(self, at: Int) -> read Entry {
+  claim @items().get(at) == result.request
+
   :node(node) = self else panic("the outbox has no such request")
   middle = node.before.size()
   if at < middle { return node.before.entry_at(at) }
@@ -141,6 +167,8 @@ fn branch(take before: Tree, take entry: Entry, take after: Tree, edit links: Li
 }
 
 fn join(take front: Tree, take back: Tree, edit links: List<Link>) -> Tree {
+  claim result.items() == (old front).items() + (old back).items()
+
   if front is :empty { return back }
   if back is :empty { return front }
   if front.height() > back.height() {
@@ -154,6 +182,9 @@ fn join(take front: Tree, take back: Tree, edit links: List<Link>) -> Tree {
 
 // Returns the first `count` entries, and the rest.
 fn split(take tree: Tree, count: Int, edit links: List<Link>) -> (Tree, Tree) {
+  claim result.0.items() + result.1.items() == (old tree).items()
+  claim if 0 <= count <= (old tree).size() { result.0.size() == count }
+
   :node(Node { before, entry, after, .. }) = take tree else return (:empty, :empty)
   middle = before.size()
   if count <= middle {
@@ -166,6 +197,8 @@ fn split(take tree: Tree, count: Int, edit links: List<Link>) -> (Tree, Tree) {
 }
 
 fn with_muting(take tree: Tree, at: Int, is_muted: Bool, edit links: List<Link>) -> Tree {
+  claim result.items() == (old tree).items()
+
   :node(Node { before, entry, after, .. }) = take tree else panic("the outbox has no such request")
   middle = before.size()
   if at < middle {
