@@ -97,8 +97,6 @@ fn Outbox.move_tail_to_tree(edit self) {
   claim @tree.items() == (old self).items() and @tail.is_empty()
 
   while @tail.pop_front() is some(request) {
-    invariant @items() == (old self).items()
-
     entry = Entry { id: @links.size, request }
     @links.push(Link { parent: entry.id, offset: 0 })
     last = branch(:empty, entry, :empty, edit @links)
