@@ -24,6 +24,7 @@ None.
 13. A script means the same, whichever of the three line ends each line has.
 14. If I tried to withdraw, and no withdrawal of mine was taken in, the summary says so, and otherwise
     it doesn't.
+15. A closed office doesn't make a large script take minutes, however many offices wait on it.
 
 ## Other rules
 - An office can refuse an undo. The slip then waits for a person, and the undo is never skipped.

@@ -209,7 +209,10 @@ These start from a withdrawal that an office has taken in. That it does take one
   that's submitted twice.
 - Which fault strikes, when outages end, that people at a door are served in turn, and the words of
   the trace and the summary.
-- That 100,000 applications, with as many crashes, resumes, withdrawals or fault lines, take seconds.
+- That 100,000 applications, with as many crashes, resumes, withdrawals or fault lines, take seconds,
+  however many offices wait on one that has closed.
+- That the trace is the same as if every repeat to a closed office were played. The simulation passes
+  over those that it doesn't show.
 - That the program never panics.
 
 ## What's checked at run time
@@ -221,9 +224,10 @@ the same name. Reading a script refuses both, which is only tested.
 
 | In src/ | Job |
 |-|-|
-| slip, office, duties | The rules that each office follows, and what's proved of one office |
+| slip, office, outbox, duties | The rules that each office follows, and what's proved of one office |
 | network, invariants, guarantees, progress, news | All the offices and their messages, and what's proved of them |
 | simulation, agenda, faults, outages | Time, and what goes wrong in it |
 | main, script, line, wording | The command, its input and its output |
 | storms, coordinator, audit, timekeeper, repeats (.tests) | Generated scripts, and the four judges of what they print |
 | withdrawals, resumes (.tests) | Whole traces of withdrawals, and of resumes that name an office |
+| closures (.tests) | Scripts in which restarted offices wait on a closed one |

@@ -91,3 +91,8 @@ desks and the registry open, they take 1.9 s.
 
 - Memory grows with the applications times the offices that their steps list. 10,000 applications of
   three steps, each with 200 alternates, took 1 GB, though no alternate was asked.
+
+## Since those reviews
+
+The slow restarts are mended, and the summary names a withdrawal that was never taken in. The owner
+has settled the other questions as built.
