@@ -1,13 +1,6 @@
 // Scripts in which restarted offices have requests for one that has closed for good.
 import random
-import ./script
-import ./simulation
-
-fn play(text: Str) -> Text {
-  var output = ""
-  simulation.run(script.parse(text), 1, lines => output.add(lines))
-  output
-}
+import ./plays { play }
 
 const desks: List<Text> = ["north", "south", "east"]
 

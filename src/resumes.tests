@@ -1,12 +1,5 @@
 // Whole traces of resumes that name an office. The first six are as the owner gave them.
-import ./script
-import ./simulation
-
-fn play(text: Str) -> Text {
-  var output = ""
-  simulation.run(script.parse(text), 1, lines => output.add(lines))
-  output
-}
+import ./plays { play }
 
 test "a person sends the slip past an office that has closed for good" {
   output = play("""

@@ -1,29 +1,10 @@
 import random
 import ./closures { draw_closure }
+import ./plays { completed, play, play_town }
 import ./script { parse }
 
-const town = """
-  offices desk registry annex fire permits gazette
-  step reserve by registry or annex undo release
-  step inspect by fire undo cancel
-  step permit by permits irreversible
-  step publish by gazette irreversible
-  submit bakery to desk for permit reserve publish inspect
-  """
-
-const completed = "bakery: completed\n reserve by registry\n inspect by fire\n"
-  + " permit by permits\n publish by gazette"
-
-// The output of the town's script with these lines added. Each run of spaces becomes one.
-fn play(lines: [Str]) -> Text {
-  var output = ""
-  run(parse(town + "\n" + lines.join("\n")), 1, text => output.add(text))
-  while output.contains("  ") { output = output.replace("  ", " ") }
-  output.trim_end()
-}
-
 test "a refusal sends the slip to the alternate, which later undoes the step" {
-  output = play(["refuse reserve by registry", "refuse permit"])
+  output = play_town(["refuse reserve by registry", "refuse permit"])
   expect output.contains(" 1 bakery registry refuses slip 1 for reserve\n")
   expect output.contains(" 2 bakery desk offers slip 2 to annex for reserve\n")
   expect output.contains("fire saves slip 5 [unwinding: cancel at fire, release at annex]\n")
@@ -39,33 +20,33 @@ test "a refusal sends the slip to the alternate, which later undoes the step" {
 }
 
 test "after the permit, a refusal waits for a person" {
-  output = play(["refuse publish"])
+  output = play_town(["refuse publish"])
   expect output.contains("permits saves slip 5 [waiting for a person; to do: publish; no way back]")
   expect output.contains("bakery: waiting for a person at permits, since publish was refused")
-  expect play(["refuse publish times 1", "resume bakery at 20"]).ends_with(completed)
+  expect play_town(["refuse publish times 1", "resume bakery at 20"]).ends_with(completed)
 }
 
 test "a refused undo waits for a person" {
-  expect play(["refuse permit", "refuse cancel"]).ends_with("""
+  expect play_town(["refuse permit", "refuse cancel"]).ends_with("""
     bakery: waiting for a person at fire, since undoing inspect was refused
      reserve by registry
      inspect by fire
     """)
-  resumed = play(["refuse permit times 1", "refuse cancel times 1", "resume bakery at 20"])
+  resumed = play_town(["refuse permit times 1", "refuse cancel times 1", "resume bakery at 20"])
   expect resumed.ends_with(" cancel by fire\n release by registry")
 }
 
 test "a person can do nothing for a slip that isn't waiting" {
-  output = play(["resume bakery at {each(0, 2, 50)}"])
+  output = play_town(["resume bakery at {each(0, 2, 50)}"])
   expect output.contains("bakery (a person finds nothing to resume)")
     and output.ends_with(completed)
-  early = play(["submit cafe to desk at 9 for reserve", "resume cafe at 1"])
+  early = play_town(["submit cafe to desk at 9 for reserve", "resume cafe at 1"])
   expect early.contains(" 1 cafe (a person finds nothing to resume)")
 }
 
 // The registry offers slip 2 to the fire office, where it arrives at tick 2.
 fn strikes_inspection(filter: Str) -> Bool {
-  output = play(["submit cafe to desk for reserve", "refuse inspect {filter}"])
+  output = play_town(["submit cafe to desk for reserve", "refuse inspect {filter}"])
   has_struck = output.contains("fire refuses")
   expect has_struck != output.ends_with("The fault on line 8 never struck.")
   has_struck
@@ -81,7 +62,7 @@ test strikes_inspection {
 }
 
 test "lost offers are repeated ever more slowly, and never go to the alternate" {
-  output = play(["lose offer to registry times 6"])
+  output = play_town(["lose offer to registry times 6"])
   for tick in [4, 12, 28, 60, 124, 188] {
     expect output.contains(" {tick} bakery desk has no answer, and offers slip 1 to registry again")
   }
@@ -91,7 +72,7 @@ test "lost offers are repeated ever more slowly, and never go to the alternate" 
 }
 
 test "the sender keeps its copy if the acceptance is lost, and the step isn't done again" {
-  output = play(["lose acceptance"])
+  output = play_town(["lose acceptance"])
   expect output.count("is lost") == 1
   expect output.contains(" 5 bakery registry has already accepted slip 1, and says so again")
   expect output.contains(" 6 bakery desk hears that registry accepted slip 1, and drops its copy")
@@ -99,30 +80,31 @@ test "the sender keeps its copy if the acceptance is lost, and the step isn't do
 }
 
 test "the alternate isn't asked until the refusal is heard" {
-  output = play(["refuse reserve times 1", "lose refusal"])
+  output = play_town(["refuse reserve times 1", "lose refusal"])
   expect output.contains(" 5 bakery registry has already refused slip 1, and says so again")
   expect output.contains(" 6 bakery desk offers slip 2 to annex for reserve")
 }
 
 test "a straggling offer is still refused after the office has become willing" {
-  output = play(["refuse reserve times 1", each("delay offer by 30", "duplicate offer after 30")])
+  output =
+    play_town(["refuse reserve times 1", each("delay offer by 30", "duplicate offer after 30")])
   expect output.contains(" 31 bakery registry has already refused slip 1, and says so again")
   expect output.contains(" 32 bakery desk ignores a late answer from registry about slip 1")
   expect output.ends_with(completed.replace("registry", "annex"))
 }
 
 test "a straggling offer doesn't redo a step that has been undone" {
-  output = play(["refuse inspect", "duplicate message after 30 until 20"])
+  output = play_town(["refuse inspect", "duplicate message after 30 until 20"])
   expect output.ends_with("was refused\n reserve by registry\n release by registry")
 }
 
 test "a repeated offer doesn't use up a scripted refusal" {
-  output = play(["refuse reserve times 2", "duplicate offer after 1"])
+  output = play_town(["refuse reserve times 2", "duplicate offer after 1"])
   expect output.ends_with("bakery: unwound, since reserve was refused")
 }
 
 test "an office that crashes before it reads an offer does the step after its restart" {
-  output = play(["crash registry before offer down 6"])
+  output = play_town(["crash registry before offer down 6"])
   expect output.contains(
     " 1 bakery registry !! crashes before it reads the offer, and is down for 6"
   )
@@ -133,7 +115,7 @@ test "an office that crashes before it reads an offer does the step after its re
 }
 
 test "an office that crashes after doing a step passes the slip on when it restarts" {
-  output = play(["crash registry after offer down 6"])
+  output = play_town(["crash registry after offer down 6"])
   expect output.contains(" 7 registry restarts\n") and output.contains(" 8 bakery fire accepts")
   expect output.contains(" 13 bakery registry has already accepted") and output.ends_with(completed)
 }
@@ -141,20 +123,20 @@ test "an office that crashes after doing a step passes the slip on when it resta
 test "a crash in the middle of unwinding neither skips nor repeats an undo" {
   moment = each("before", "after")
   crash = each("fire {moment} refusal", "fire {moment} offer", "registry {moment} offer")
-  output = play(["refuse permit", "crash {crash} down 3 since 4 times 2"])
+  output = play_town(["refuse permit", "crash {crash} down 3 since 4 times 2"])
   expect output.contains("crashes")
   expect output.ends_with(" inspect by fire\n cancel by fire\n release by registry")
 }
 
 test "a crash cancels the office's timers" {
-  output = play(["lose offer times 2", "crash desk at 1 down 1"])
+  output = play_town(["lose offer times 2", "crash desk at 1 down 1"])
   expect output.count("has no answer") == 2
   expect output.contains(" 2 bakery desk has no answer")
     and output.contains(" 6 bakery desk has no")
 }
 
 test "an office that's silent for good isn't passed over, even if it meant to refuse" {
-  output = play(["crash registry after offer down forever", "refuse reserve by registry"])
+  output = play_town(["crash registry after offer down forever", "refuse reserve by registry"])
   expect output.ends_with("""
      4 bakery desk keeps offering slip 1 to registry (not shown)
 
@@ -165,29 +147,33 @@ test "an office that's silent for good isn't passed over, even if it meant to re
 }
 
 test "an endless offer is mentioned once, however often its sender restarts" {
-  output =
-    play(["crash registry at 0 down forever", "crash desk at 10 down 5", "crash desk at 30 down 5"])
+  output = play_town([
+    "crash registry at 0 down forever",
+    "crash desk at 10 down 5",
+    "crash desk at 30 down 5",
+  ])
   expect output.count("keeps offering") == 1
 }
 
 test "the summary counts a step that an office did just before it went down for good" {
-  output = play(["crash registry after offer down forever"])
+  output = play_town(["crash registry after offer down forever"])
   expect output.contains(
     "stuck at registry, on its way to fire for inspect\n reserve by registry\n"
   )
 }
 
 test "a person waits for an office to restart" {
-  late = play(["crash annex at 0 down 7", "submit cafe to annex at {each(2, 7)} for reserve"])
+  late = play_town(["crash annex at 0 down 7", "submit cafe to annex at {each(2, 7)} for reserve"])
   expect late.contains(" 7 cafe annex takes in the application")
-  gone = play(["crash annex at 0 down forever", "submit cafe to annex for reserve"])
+  gone = play_town(["crash annex at 0 down forever", "submit cafe to annex for reserve"])
   expect gone.contains("cafe: never taken in")
-  resumed = play(["refuse publish times 1", "crash permits at 15 down 10", "resume bakery at 20"])
+  resumed =
+    play_town(["refuse publish times 1", "crash permits at 15 down 10", "resume bakery at 20"])
   expect resumed.contains(" 25 bakery permits is told by a person") and resumed.ends_with(completed)
 }
 
 test "a person gets in even if the office goes down again on the tick of its restart" {
-  output = play([
+  output = play_town([
     "crash fire at 0 down 7",
     "delay offer by 5 to fire",
     "submit cafe to fire at 2 for reserve",
@@ -198,7 +184,7 @@ test "a person gets in even if the office goes down again on the tick of its res
 }
 
 test "a person keeps their place at the door if the outage gets longer" {
-  output = play([
+  output = play_town([
     "crash annex at 0 down 7",
     "submit cafe to annex at 1 for reserve",
     "crash annex at 2 down 20",
@@ -209,8 +195,8 @@ test "a person keeps their place at the door if the outage gets longer" {
 }
 
 test "an office is up for all of the tick on which its outage ends" {
-  expect play(["crash registry at 0 down 1"]).contains(" 1 bakery registry accepts slip 1")
-  output = play([
+  expect play_town(["crash registry at 0 down 1"]).contains(" 1 bakery registry accepts slip 1")
+  output = play_town([
     "crash annex at 0 down 7",
     "submit cafe to annex at 7 for inspect",
     "crash annex at 7 down forever",
@@ -220,27 +206,29 @@ test "an office is up for all of the tick on which its outage ends" {
 }
 
 test "overlapping outages end with the last of them" {
-  output = play(["crash annex at 1 down 9", "crash annex at 2 down 20", "crash annex at 3 down 1"])
+  output =
+    play_town(["crash annex at 1 down 9", "crash annex at 2 down 20", "crash annex at 3 down 1"])
   expect output.count("restarts") == 1 and output.contains(" 22 annex restarts")
-  expect not play(["crash annex at 2 down forever", "crash annex at {each(1, 3)} down 5"])
+  expect not play_town(["crash annex at 2 down forever", "crash annex at {each(1, 3)} down 5"])
     .contains("restarts")
 }
 
 test "a crash during an outage says how long the office will really be down" {
-  expect play(["crash annex at 1 down 20", "crash annex at 3 down 1"])
+  expect play_town(["crash annex at 1 down 20", "crash annex at 3 down 1"])
     .contains(" 3 annex !! crashes, and is down for 18 ticks")
-  expect play(["crash annex at 1 down forever", "crash annex at 3 down 2"])
+  expect play_town(["crash annex at 1 down forever", "crash annex at 3 down 2"])
     .contains(" 3 annex !! crashes, and is down for good")
 }
 
 test "a restarted office repeats one offer a tick" {
-  output = play(["submit cafe to desk for reserve", "lose offer times 2", "crash desk at 1 down 9"])
+  output =
+    play_town(["submit cafe to desk for reserve", "lose offer times 2", "crash desk at 1 down 9"])
   expect output.contains(" 10 bakery desk has no answer")
   expect output.contains(" 11 cafe desk has no answer")
 }
 
 test "a restart carries on with the offers that the last one didn't reach" {
-  output = play([
+  output = play_town([
     "submit cafe to desk for reserve",
     "lose offer times 3",
     "crash desk at 1 down 9",
@@ -254,21 +242,22 @@ test "a restart carries on with the offers that the last one didn't reach" {
 test "what an office sends to itself takes no time, and only a crash can lose it" {
   cafe = "submit cafe to registry for reserve"
   fault = each("lose offer", "delay offer by 9", "duplicate offer after 9")
-  output = play([cafe, "{fault} for cafe"])
+  output = play_town([cafe, "{fault} for cafe"])
   expect output.contains(" 0 cafe registry accepts slip 1") and output.ends_with("never struck.")
-  expect play([cafe, "crash registry at 0 down 7"]).contains(" 7 cafe registry accepts slip 1")
+  expect play_town([cafe, "crash registry at 0 down 7"]).contains(" 7 cafe registry accepts slip 1")
 }
 
 test "script lines for a tick happen in order, and before its messages arrive" {
   crash = "crash registry at 1 down 9"
   cafe = "submit cafe to registry at 1 for inspect"
-  expect play([cafe, crash]).contains(" 1 cafe registry takes in")
-  expect play([crash, cafe]).contains(" 10 cafe registry takes in")
-  expect play([crash]).contains(" 1 bakery !! the offer of slip 1 from desk to registry finds the")
+  expect play_town([cafe, crash]).contains(" 1 cafe registry takes in")
+  expect play_town([crash, cafe]).contains(" 10 cafe registry takes in")
+  expect play_town([crash])
+    .contains(" 1 bakery !! the offer of slip 1 from desk to registry finds the")
 }
 
 // The desk's first offer is sent at tick 0, and arrives at tick 1.
-fn strikes(fault: Str) -> Bool { not play([fault]).ends_with("never struck.") }
+fn strikes(fault: Str) -> Bool { not play_town([fault]).ends_with("never struck.") }
 
 test strikes {
   "lose offer from desk until 1"               => true
@@ -296,13 +285,13 @@ test "a fault strikes only its own kind of message" {
 }
 
 test "a fault with an end strikes every time until then" {
-  expect play(["lose offer until 13"]).count("is lost") == 3
-  expect play(["lose offer until 13 times 2"]).count("is lost") == 2
+  expect play_town(["lose offer until 13"]).count("is lost") == 3
+  expect play_town(["lose offer until 13 times 2"]).count("is lost") == 2
 }
 
 test "only the first fault that fits strikes, and the summary names each that never did" {
   output =
-    play(["delay offer by 2 until 1", "lose offer until 1", "duplicate offer after 2 until 1"])
+    play_town(["delay offer by 2 until 1", "lose offer until 1", "duplicate offer after 2 until 1"])
   expect output.contains(" 3 bakery registry accepts slip 1")
   expect output.ends_with(
     "\n\nThe fault on line 8 never struck.\nThe fault on line 9 never struck."
@@ -310,7 +299,7 @@ test "only the first fault that fits strikes, and the summary names each that ne
 }
 
 test "each save shows what's left to do, or to undo" {
-  output = play(["refuse permit", "refuse release times 1", "resume bakery at 20"])
+  output = play_town(["refuse permit", "refuse release times 1", "resume bakery at 20"])
   expect output.lines().filter_map(line => line.cut_text(" saves slip ").1) == [
     "1 [to do: reserve, inspect, permit, publish]",
     "2 [to do: inspect, permit, publish; way back: release at registry]",
@@ -325,7 +314,7 @@ test "each save shows what's left to do, or to undo" {
 
 test "a withdrawal does nothing before the application is taken in, or a second time" {
   withdrawals = [8, 9, 10].map(tick => "withdraw cafe at {tick}").join("\n")
-  output = play(["submit cafe to annex at 9 for reserve", withdrawals])
+  output = play_town(["submit cafe to annex at 9 for reserve", withdrawals])
   expect output.contains(" 8 cafe (a person finds nothing to withdraw)\n")
   expect output.contains(" 9 cafe annex takes in the withdrawal\n")
   expect output.contains(" 10 cafe (a person finds nothing to withdraw)\n")
@@ -333,15 +322,15 @@ test "a withdrawal does nothing before the application is taken in, or a second 
 
 test "an applicant waits at the door to withdraw, in turn with the others" {
   closed = "crash annex at 0 down 7\nsubmit cafe to annex at 2 for reserve"
-  behind = play([closed, "withdraw cafe at 3"])
+  behind = play_town([closed, "withdraw cafe at 3"])
   expect behind.contains(" 3 cafe annex is down, so a person waits at the door\n")
   expect behind.contains(" 7 cafe annex takes in the withdrawal\n")
-  ahead = play([closed, "withdraw cafe at 1"])
+  ahead = play_town([closed, "withdraw cafe at 1"])
   expect ahead.contains(" 7 annex restarts\n 7 cafe (a person finds nothing to withdraw)\n")
 }
 
 test "lost notices are repeated with the same waits as offers" {
-  output = play(["withdraw bakery at 0", "lose notice to annex times 6"])
+  output = play_town(["withdraw bakery at 0", "lose notice to annex times 6"])
   for tick in [4, 12, 28, 60, 124, 188] {
     expect output.contains(" {tick} bakery desk has no receipt, and sends a notice to annex again")
   }
@@ -351,7 +340,7 @@ test "lost notices are repeated with the same waits as offers" {
 }
 
 test "after a restart, notices and offers take turns" {
-  output = play([
+  output = play_town([
     "submit cafe to desk for inspect",
     "withdraw cafe at 0",
     "submit dairy to desk for inspect",
@@ -364,7 +353,7 @@ test "after a restart, notices and offers take turns" {
 }
 
 test "each endless notice is mentioned once, however often its sender restarts" {
-  output = play([
+  output = play_town([
     "crash annex at 0 down forever",
     "crash gazette at 0 down forever",
     "withdraw bakery at 0",
@@ -390,36 +379,39 @@ test "faults strike notices and receipts, unless they ask for a slip" {
 }
 
 test "an office learns of a withdrawal once, however many notices it gets" {
-  output = play(["withdraw bakery at 50", "lose receipt from fire"])
+  output = play_town(["withdraw bakery at 50", "lose receipt from fire"])
   expect output.contains(" 51 bakery fire learns of the withdrawal from desk\n")
   expect output.count("fire answers the notice") == 2 and output.count("fire learns") == 1
 }
 
 test "a repeated offer carries the news, and so does a repeated answer" {
-  by_offer = play(["lose notice until 40", "lose offer", "withdraw bakery at 2"])
+  by_offer = play_town(["lose notice until 40", "lose offer", "withdraw bakery at 2"])
   expect by_offer.contains(" 5 bakery registry learns of the withdrawal from desk\n")
-  by_answer =
-    play(["lose notice to registry until 40", "lose acceptance from fire", "withdraw bakery at 3"])
+  by_answer = play_town([
+    "lose notice to registry until 40",
+    "lose acceptance from fire",
+    "withdraw bakery at 3",
+  ])
   expect by_answer.contains(
     " 7 bakery registry learns of the withdrawal from fire\n 7 bakery registry hears that fire"
   )
 }
 
 test "a message that was sent before the withdrawal doesn't carry the news" {
-  output = play(["lose notice until 40", "withdraw bakery at 0"])
+  output = play_town(["lose notice until 40", "withdraw bakery at 0"])
   expect output.contains(" 1 bakery registry accepts slip 1")
   expect output.contains(" 61 bakery registry learns")
 }
 
 test "the news is saved with whatever the office does about the message" {
-  before = play(["withdraw bakery at 50", "crash fire before notice down 2"])
+  before = play_town(["withdraw bakery at 50", "crash fire before notice down 2"])
   expect before.contains(" 55 bakery fire learns")
-  after = play(["withdraw bakery at 50", "crash fire after notice down 2"])
+  after = play_town(["withdraw bakery at 50", "crash fire after notice down 2"])
   expect after.contains(" 51 bakery fire learns") and after.count("fire learns") == 1
 }
 
 test "an office that knows refuses a step, and uses up no scripted refusal" {
-  output = play([
+  output = play_town([
     "withdraw bakery at 0",
     "refuse permit",
     "lose notice to registry",
@@ -438,19 +430,19 @@ test "an office that knows refuses a step, and uses up no scripted refusal" {
 }
 
 test "an offer that brings the news uses up no scripted refusal either" {
-  output = play(["withdraw bakery at 0", "refuse reserve", "lose message until 1"])
+  output = play_town(["withdraw bakery at 0", "refuse reserve", "lose message until 1"])
   expect output.contains(" 5 bakery registry refuses slip 1 for reserve, since it's withdrawn\n")
   expect output.ends_with("bakery: withdrawn\n\nThe fault on line 8 never struck.")
 }
 
 test "a holder that knows tries no alternate, whatever the reason for the refusal" {
-  output = play(["withdraw bakery at 0", "refuse reserve by registry"])
+  output = play_town(["withdraw bakery at 0", "refuse reserve by registry"])
   expect output.contains(" 1 bakery registry refuses slip 1 for reserve\n")
   expect output.contains(" 2 bakery desk saves slip 2 [withdrawn]\n")
 }
 
 test "a slip that had already turned back still ends as unwound" {
-  output = play([
+  output = play_town([
     "refuse inspect",
     "refuse release times 1",
     "withdraw bakery at 10",
@@ -462,12 +454,13 @@ test "a slip that had already turned back still ends as unwound" {
 test "after the permit, a withdrawn application still waits for a person and goes on" {
   lines: List<Str> = ["refuse publish times 1", "withdraw bakery at 10"]
   too_late = "\n\nThe withdrawal of bakery came too late."
-  expect play(lines).contains("bakery: waiting for a person") and play(lines).ends_with(too_late)
-  expect play(lines + ["resume bakery at 20"]).ends_with(completed + too_late)
+  expect play_town(lines).contains("bakery: waiting for a person")
+    and play_town(lines).ends_with(too_late)
+  expect play_town(lines + ["resume bakery at 20"]).ends_with(completed + too_late)
 }
 
 test "late withdrawals are the first remarks, in the order of the submit lines" {
-  output = play([
+  output = play_town([
     "submit dairy to desk at 9 for reserve",
     "submit cafe to desk for reserve",
     "withdraw bakery at 60",
@@ -487,7 +480,7 @@ test "late withdrawals are the first remarks, in the order of the submit lines" 
 }
 
 test "a withdrawal that was never taken in isn't called late" {
-  output = play(["crash desk at 10 down forever", "withdraw bakery at 20"])
+  output = play_town(["crash desk at 10 down forever", "withdraw bakery at 20"])
   expect output.ends_with("""
     {completed}
 
@@ -541,8 +534,7 @@ fn play_every_turn(script: Script, seed: Int) -> Text {
 }
 
 test "sleeping through turns changes nothing that's printed" (seed: u32) {
-  var rng = random.new(seed), output = ""
-  script = parse(draw_closure(edit rng, each(15, 60)))
-  run(script, seed, text => output.add(text))
-  expect output == play_every_turn(script, seed)
+  var rng = random.new(seed)
+  text = draw_closure(edit rng, each(15, 60))
+  expect play(text, seed) == play_every_turn(parse(text), seed)
 }

@@ -2,9 +2,8 @@
 import random
 import ./audit { audit, audit_withdrawal_remarks }
 import ./coordinator { Application, Closings, Refusal, Resume, Step }
+import ./plays { play }
 import ./repeats
-import ./script
-import ./simulation
 import ./timekeeper
 
 const offices: List<Text> = ["north", "south", "east", "west"]
@@ -126,13 +125,8 @@ fn draw_withdrawals(edit rng: random.Rng) -> Text {
 }
 
 // Returns the output, once its timing and its remarks on withdrawals have been checked.
-fn play(lines: Str, seed: Int) -> Text {
-  var output = ""
-  simulation.run(
-    script.parse("offices {offices.join(" ")}\n{lines}"),
-    seed,
-    text => output.add(text),
-  )
+fn play_and_judge(lines: Str, seed: Int) -> Text {
+  output = play("offices {offices.join(" ")}\n{lines}", seed)
   timekeeper.check(output)
   repeats.check(output)
   audit_withdrawal_remarks(lines, output)
@@ -153,7 +147,7 @@ fn compare_with_coordinator(edit rng: random.Rng, closings: Closings) {
   closing_lines = closings
     .map((office, round) => "crash {office} at {round * round_ticks} down forever\n")
     .join("")
-  output = play(closing_lines + town.lines + refusal_lines + draw_mishaps(edit rng), 0)
+  output = play_and_judge(closing_lines + town.lines + refusal_lines + draw_mishaps(edit rng), 0)
   for application in town.applications {
     expect summary_of(output, application.name)
       == coordinator.summary(application, town.steps, refusals, closings)
@@ -187,7 +181,7 @@ test "a slip that's resumed at a named office goes where a coordinator would hav
     }
   }
 
-  output = play(lines, 0)
+  output = play_and_judge(lines, 0)
   for application in town.applications {
     summary = summary_of(output, application.name)
     expect summary == coordinator.summary(application, town.steps, refusals, Map())
@@ -209,7 +203,8 @@ test "a withdrawal stops a slip where a coordinator would have stopped it" (seed
     }
   }
 
-  output = play(lines + draw_mishaps(edit rng) + draw_mishaps(edit rng, withdrawal_kinds), 0)
+  output =
+    play_and_judge(lines + draw_mishaps(edit rng) + draw_mishaps(edit rng, withdrawal_kinds), 0)
   for application in town.applications {
     expect summary_of(output, application.name)
       == coordinator.summary(application, town.steps, refusals, Map())
@@ -227,7 +222,7 @@ fn audit_chaos(edit rng: random.Rng, seed: Int, more_lines: Str, has_withdrawals
     }
   }
 
-  output = play(text, seed)
+  output = play_and_judge(text, seed)
   for application in town.applications {
     audit(output, offices, application, town.steps, summary_of(output, application.name))
   }
@@ -266,12 +261,12 @@ test "a crowd of short outages keeps time" (seed: u32) {
   }
 
   if each(false, true) { lines.add(draw_withdrawals(edit rng)) }
-  _ = play("{lines}{draw_mishaps(edit rng)}chaos {rng.below(30)} percent until 60", seed)
+  _ = play_and_judge("{lines}{draw_mishaps(edit rng)}chaos {rng.below(30)} percent until 60", seed)
 }
 
 // The crash hides the first offer of the undo, and the holder learns before that undo is refused.
 test "a slip that turned back just before a crash and a withdrawal stays unwound" {
-  output = play(
+  output = play_and_judge(
     """
       step step0 by north undo unstep0
       step step1 by east undo unstep1

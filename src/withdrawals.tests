@@ -1,12 +1,5 @@
 // Whole traces of withdrawals, as the owner gave them.
-import ./script
-import ./simulation
-
-fn play(text: Str) -> Text {
-  var output = ""
-  simulation.run(script.parse(text), 1, lines => output.add(lines))
-  output
-}
+import ./plays { play }
 
 test "a withdrawal overtakes the slip, and stops the permit" {
   output = play("""

@@ -1,5 +1,5 @@
+import ./plays { play }
 import ./script
-import ./simulation
 
 // OFFICE is offered a slip by another office and by itself, is named in a resume and isn't, and
 // sends and gets every kind of message.
@@ -28,8 +28,7 @@ const errands = """
 
 // What the trace's lines say, after the tick, the application and the office.
 fn sentences() -> Set<Text> {
-  var output = ""
-  simulation.run(script.parse(errands), 1, lines => output.add(lines))
+  output = play(errands)
   start = "   0  shop  OFFICE  ".size
   Set.of(output.cut_text("\n\n").0.lines().map(line => "{line[start..]}"))
 }
