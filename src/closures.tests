@@ -1,6 +1,6 @@
-// Scripts in which restarted offices have requests for one that has closed for good.
+// What happens when an office closes, which is to go down for good, while others need it.
 import random
-import ./plays { play }
+import ./plays { play, play_town }
 
 const desks: List<Text> = ["north", "south", "east"]
 
@@ -110,6 +110,74 @@ test "offices that wait on a closed one say so once, in turn" {
     shop2: stuck at desk0, on its way to registry for reserve
 
     shop3: stuck at desk1, on its way to registry for reserve
+
+    The office registry is down for good.
+
+    """
+}
+
+test "an office that's silent for good isn't passed over, even if it meant to refuse" {
+  output = play_town(["crash registry after offer down forever", "refuse reserve by registry"])
+  expect output.ends_with("""
+     4 bakery desk keeps offering slip 1 to registry (not shown)
+
+    bakery: stuck at desk, on its way to registry for reserve
+
+    The office registry is down for good.
+    """)
+}
+
+test "an endless offer is mentioned once, however often its sender restarts" {
+  output = play_town([
+    "crash registry at 0 down forever",
+    "crash desk at 10 down 5",
+    "crash desk at 30 down 5",
+  ])
+  expect output.count("keeps offering") == 1
+}
+
+test "each endless notice is mentioned once, however often its sender restarts" {
+  output = play_town([
+    "crash annex at 0 down forever",
+    "crash gazette at 0 down forever",
+    "withdraw bakery at 0",
+    "crash desk at 10 down 5",
+  ])
+  expect output.count("keeps sending a notice to annex (not shown)") == 1
+  expect output.count("keeps sending a notice to gazette (not shown)") == 1
+}
+
+test "the summary counts a step that an office did just before it went down for good" {
+  output = play_town(["crash registry after offer down forever"])
+  expect output.contains(
+    "stuck at registry, on its way to fire for inspect\n reserve by registry\n"
+  )
+}
+
+test "a withdrawal doesn't free a slip from an office that's down for good" {
+  output = play("""
+    offices desk registry annex
+    step reserve-name by registry or annex undo release-name
+    submit bakery to desk for reserve-name
+    crash registry before offer down forever
+    withdraw bakery at 2
+    """)
+  expect output == """
+       0  bakery  desk      takes in the application
+       0  bakery  desk      saves slip 1 [to do: reserve-name]
+       0  bakery  desk      offers slip 1 to registry for reserve-name
+       1  bakery  registry  !! crashes before it reads the offer, and is down for good
+       2  bakery  desk      takes in the withdrawal
+       2  bakery  desk      sends a notice to registry
+       2  bakery  desk      sends a notice to annex
+       3  bakery            !! the notice from desk to registry finds the office down
+       3  bakery  annex     learns of the withdrawal from desk
+       3  bakery  annex     answers the notice from desk
+       4  bakery  desk      keeps offering slip 1 to registry (not shown)
+       4  bakery  desk      hears that annex has the notice
+       6  bakery  desk      keeps sending a notice to registry (not shown)
+
+    bakery: stuck at desk, on its way to registry for reserve-name
 
     The office registry is down for good.
 

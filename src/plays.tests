@@ -27,3 +27,7 @@ pub fn play_town(lines: [Str]) -> Text {
   while output.contains("  ") { output = output.replace("  ", " ") }
   output.trim_end()
 }
+
+// Whether the last of these lines, which is a fault, strikes in the town. The desk's first offer is
+// sent at tick 0, and arrives at tick 1.
+pub fn strikes(lines: Str) -> Bool { not play_town([lines]).ends_with("never struck.") }

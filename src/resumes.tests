@@ -1,5 +1,30 @@
-// Whole traces of resumes that name an office. The first six are as the owner gave them.
-import ./plays { play }
+// When a slip waits for a person, and where it goes once they resume it.
+import ./plays { completed, play, play_town }
+
+test "after the permit, a refusal waits for a person" {
+  output = play_town(["refuse publish"])
+  expect output.contains("permits saves slip 5 [waiting for a person; to do: publish; no way back]")
+  expect output.contains("bakery: waiting for a person at permits, since publish was refused")
+  expect play_town(["refuse publish times 1", "resume bakery at 20"]).ends_with(completed)
+}
+
+test "a refused undo waits for a person" {
+  expect play_town(["refuse permit", "refuse cancel"]).ends_with("""
+    bakery: waiting for a person at fire, since undoing inspect was refused
+     reserve by registry
+     inspect by fire
+    """)
+  resumed = play_town(["refuse permit times 1", "refuse cancel times 1", "resume bakery at 20"])
+  expect resumed.ends_with(" cancel by fire\n release by registry")
+}
+
+test "a person can do nothing for a slip that isn't waiting" {
+  output = play_town(["resume bakery at {each(0, 2, 50)}"])
+  expect output.contains("bakery (a person finds nothing to resume)")
+    and output.ends_with(completed)
+  early = play_town(["submit cafe to desk at 9 for reserve", "resume cafe at 1"])
+  expect early.contains(" 1 cafe (a person finds nothing to resume)")
+}
 
 test "a person sends the slip past an office that has closed for good" {
   output = play("""

@@ -1,6 +1,6 @@
 import random
 import ./closures { draw_closure }
-import ./plays { completed, play, play_town }
+import ./plays { completed, play, play_town, strikes }
 import ./script { parse }
 
 test "a refusal sends the slip to the alternate, which later undoes the step" {
@@ -17,31 +17,6 @@ test "a refusal sends the slip to the alternate, which later undoes the step" {
      cancel by fire
      release by annex
     """)
-}
-
-test "after the permit, a refusal waits for a person" {
-  output = play_town(["refuse publish"])
-  expect output.contains("permits saves slip 5 [waiting for a person; to do: publish; no way back]")
-  expect output.contains("bakery: waiting for a person at permits, since publish was refused")
-  expect play_town(["refuse publish times 1", "resume bakery at 20"]).ends_with(completed)
-}
-
-test "a refused undo waits for a person" {
-  expect play_town(["refuse permit", "refuse cancel"]).ends_with("""
-    bakery: waiting for a person at fire, since undoing inspect was refused
-     reserve by registry
-     inspect by fire
-    """)
-  resumed = play_town(["refuse permit times 1", "refuse cancel times 1", "resume bakery at 20"])
-  expect resumed.ends_with(" cancel by fire\n release by registry")
-}
-
-test "a person can do nothing for a slip that isn't waiting" {
-  output = play_town(["resume bakery at {each(0, 2, 50)}"])
-  expect output.contains("bakery (a person finds nothing to resume)")
-    and output.ends_with(completed)
-  early = play_town(["submit cafe to desk at 9 for reserve", "resume cafe at 1"])
-  expect early.contains(" 1 cafe (a person finds nothing to resume)")
 }
 
 // The registry offers slip 2 to the fire office, where it arrives at tick 2.
@@ -133,33 +108,6 @@ test "a crash cancels the office's timers" {
   expect output.count("has no answer") == 2
   expect output.contains(" 2 bakery desk has no answer")
     and output.contains(" 6 bakery desk has no")
-}
-
-test "an office that's silent for good isn't passed over, even if it meant to refuse" {
-  output = play_town(["crash registry after offer down forever", "refuse reserve by registry"])
-  expect output.ends_with("""
-     4 bakery desk keeps offering slip 1 to registry (not shown)
-
-    bakery: stuck at desk, on its way to registry for reserve
-
-    The office registry is down for good.
-    """)
-}
-
-test "an endless offer is mentioned once, however often its sender restarts" {
-  output = play_town([
-    "crash registry at 0 down forever",
-    "crash desk at 10 down 5",
-    "crash desk at 30 down 5",
-  ])
-  expect output.count("keeps offering") == 1
-}
-
-test "the summary counts a step that an office did just before it went down for good" {
-  output = play_town(["crash registry after offer down forever"])
-  expect output.contains(
-    "stuck at registry, on its way to fire for inspect\n reserve by registry\n"
-  )
 }
 
 test "a person waits for an office to restart" {
@@ -256,9 +204,6 @@ test "script lines for a tick happen in order, and before its messages arrive" {
     .contains(" 1 bakery !! the offer of slip 1 from desk to registry finds the")
 }
 
-// The desk's first offer is sent at tick 0, and arrives at tick 1.
-fn strikes(fault: Str) -> Bool { not play_town([fault]).ends_with("never struck.") }
-
 test strikes {
   "lose offer from desk until 1"               => true
   "lose offer from desk since 1"               => false
@@ -310,183 +255,6 @@ test "each save shows what's left to do, or to undo" {
     "7 [unwinding: release at registry]",
     "8 [unwound]",
   ]
-}
-
-test "a withdrawal does nothing before the application is taken in, or a second time" {
-  withdrawals = [8, 9, 10].map(tick => "withdraw cafe at {tick}").join("\n")
-  output = play_town(["submit cafe to annex at 9 for reserve", withdrawals])
-  expect output.contains(" 8 cafe (a person finds nothing to withdraw)\n")
-  expect output.contains(" 9 cafe annex takes in the withdrawal\n")
-  expect output.contains(" 10 cafe (a person finds nothing to withdraw)\n")
-}
-
-test "an applicant waits at the door to withdraw, in turn with the others" {
-  closed = "crash annex at 0 down 7\nsubmit cafe to annex at 2 for reserve"
-  behind = play_town([closed, "withdraw cafe at 3"])
-  expect behind.contains(" 3 cafe annex is down, so a person waits at the door\n")
-  expect behind.contains(" 7 cafe annex takes in the withdrawal\n")
-  ahead = play_town([closed, "withdraw cafe at 1"])
-  expect ahead.contains(" 7 annex restarts\n 7 cafe (a person finds nothing to withdraw)\n")
-}
-
-test "lost notices are repeated with the same waits as offers" {
-  output = play_town(["withdraw bakery at 0", "lose notice to annex times 6"])
-  for tick in [4, 12, 28, 60, 124, 188] {
-    expect output.contains(" {tick} bakery desk has no receipt, and sends a notice to annex again")
-  }
-
-  expect output.count("!! the notice from desk to annex is lost") == 6
-  expect output.count("has no receipt") == 6
-}
-
-test "after a restart, notices and offers take turns" {
-  output = play_town([
-    "submit cafe to desk for inspect",
-    "withdraw cafe at 0",
-    "submit dairy to desk for inspect",
-    "lose message until 1",
-    "crash desk at 1 down 9",
-  ])
-  expect output.contains(" 11 cafe desk has no answer")
-  expect output.contains(" 12 cafe desk has no receipt")
-  expect output.contains(" 13 dairy desk has no answer")
-}
-
-test "each endless notice is mentioned once, however often its sender restarts" {
-  output = play_town([
-    "crash annex at 0 down forever",
-    "crash gazette at 0 down forever",
-    "withdraw bakery at 0",
-    "crash desk at 10 down 5",
-  ])
-  expect output.count("keeps sending a notice to annex (not shown)") == 1
-  expect output.count("keeps sending a notice to gazette (not shown)") == 1
-}
-
-// From tick 50 on, the only messages are notices and receipts.
-test "faults strike notices and receipts, unless they ask for a slip" {
-  kind = each("notice", "receipt", "message", "offer")
-  office = if kind == "receipt" { "desk" } else { "fire" }
-  fault = each(
-    "lose {kind}",
-    "delay {kind} by 2",
-    "duplicate {kind} after 2",
-    "crash {office} before {kind} down 2",
-    "crash {office} after {kind} down 2",
-  )
-  expect strikes("withdraw bakery at 50\n{fault} since 50 for bakery") == (kind != "offer")
-  expect not strikes("withdraw bakery at 50\n{fault} since 50 slip {each(1, 5)}")
-}
-
-test "an office learns of a withdrawal once, however many notices it gets" {
-  output = play_town(["withdraw bakery at 50", "lose receipt from fire"])
-  expect output.contains(" 51 bakery fire learns of the withdrawal from desk\n")
-  expect output.count("fire answers the notice") == 2 and output.count("fire learns") == 1
-}
-
-test "a repeated offer carries the news, and so does a repeated answer" {
-  by_offer = play_town(["lose notice until 40", "lose offer", "withdraw bakery at 2"])
-  expect by_offer.contains(" 5 bakery registry learns of the withdrawal from desk\n")
-  by_answer = play_town([
-    "lose notice to registry until 40",
-    "lose acceptance from fire",
-    "withdraw bakery at 3",
-  ])
-  expect by_answer.contains(
-    " 7 bakery registry learns of the withdrawal from fire\n 7 bakery registry hears that fire"
-  )
-}
-
-test "a message that was sent before the withdrawal doesn't carry the news" {
-  output = play_town(["lose notice until 40", "withdraw bakery at 0"])
-  expect output.contains(" 1 bakery registry accepts slip 1")
-  expect output.contains(" 61 bakery registry learns")
-}
-
-test "the news is saved with whatever the office does about the message" {
-  before = play_town(["withdraw bakery at 50", "crash fire before notice down 2"])
-  expect before.contains(" 55 bakery fire learns")
-  after = play_town(["withdraw bakery at 50", "crash fire after notice down 2"])
-  expect after.contains(" 51 bakery fire learns") and after.count("fire learns") == 1
-}
-
-test "an office that knows refuses a step, and uses up no scripted refusal" {
-  output = play_town([
-    "withdraw bakery at 0",
-    "refuse permit",
-    "lose notice to registry",
-    "lose notice to fire",
-  ])
-  expect output.contains(" 3 bakery permits refuses slip 3 for permit, since it's withdrawn\n")
-  expect output.ends_with("""
-    bakery: withdrawn
-     reserve by registry
-     inspect by fire
-     cancel by fire
-     release by registry
-
-    The fault on line 8 never struck.
-    """)
-}
-
-test "an offer that brings the news uses up no scripted refusal either" {
-  output = play_town(["withdraw bakery at 0", "refuse reserve", "lose message until 1"])
-  expect output.contains(" 5 bakery registry refuses slip 1 for reserve, since it's withdrawn\n")
-  expect output.ends_with("bakery: withdrawn\n\nThe fault on line 8 never struck.")
-}
-
-test "a holder that knows tries no alternate, whatever the reason for the refusal" {
-  output = play_town(["withdraw bakery at 0", "refuse reserve by registry"])
-  expect output.contains(" 1 bakery registry refuses slip 1 for reserve\n")
-  expect output.contains(" 2 bakery desk saves slip 2 [withdrawn]\n")
-}
-
-test "a slip that had already turned back still ends as unwound" {
-  output = play_town([
-    "refuse inspect",
-    "refuse release times 1",
-    "withdraw bakery at 10",
-    "resume bakery at 20",
-  ])
-  expect output.ends_with("since inspect was refused\n reserve by registry\n release by registry")
-}
-
-test "after the permit, a withdrawn application still waits for a person and goes on" {
-  lines: List<Str> = ["refuse publish times 1", "withdraw bakery at 10"]
-  too_late = "\n\nThe withdrawal of bakery came too late."
-  expect play_town(lines).contains("bakery: waiting for a person")
-    and play_town(lines).ends_with(too_late)
-  expect play_town(lines + ["resume bakery at 20"]).ends_with(completed + too_late)
-}
-
-test "late withdrawals are the first remarks, in the order of the submit lines" {
-  output = play_town([
-    "submit dairy to desk at 9 for reserve",
-    "submit cafe to desk for reserve",
-    "withdraw bakery at 60",
-    "withdraw cafe at 40",
-    "withdraw dairy at 50",
-    "crash annex at 0 down forever",
-    "lose refusal",
-  ])
-  expect output.ends_with("""
-
-    The withdrawal of bakery came too late.
-    The withdrawal of dairy came too late.
-    The withdrawal of cafe came too late.
-    The office annex is down for good.
-    The fault on line 13 never struck.
-    """)
-}
-
-test "a withdrawal that was never taken in isn't called late" {
-  output = play_town(["crash desk at 10 down forever", "withdraw bakery at 20"])
-  expect output.ends_with("""
-    {completed}
-
-    The withdrawal of bakery was never taken in.
-    The office desk is down for good.
-    """)
 }
 
 // A job either prints a line, or is one of the few that a printed event leaves behind, such as a

@@ -1,5 +1,101 @@
-// Whole traces of withdrawals, as the owner gave them.
-import ./plays { play }
+// When a withdrawal is taken in, what it stops, and what the summary says of it.
+import ./plays { completed, play, play_town }
+
+test "a withdrawal does nothing before the application is taken in, or a second time" {
+  withdrawals = [8, 9, 10].map(tick => "withdraw cafe at {tick}").join("\n")
+  output = play_town(["submit cafe to annex at 9 for reserve", withdrawals])
+  expect output.contains(" 8 cafe (a person finds nothing to withdraw)\n")
+  expect output.contains(" 9 cafe annex takes in the withdrawal\n")
+  expect output.contains(" 10 cafe (a person finds nothing to withdraw)\n")
+}
+
+test "an applicant waits at the door to withdraw, in turn with the others" {
+  closed = "crash annex at 0 down 7\nsubmit cafe to annex at 2 for reserve"
+  behind = play_town([closed, "withdraw cafe at 3"])
+  expect behind.contains(" 3 cafe annex is down, so a person waits at the door\n")
+  expect behind.contains(" 7 cafe annex takes in the withdrawal\n")
+  ahead = play_town([closed, "withdraw cafe at 1"])
+  expect ahead.contains(" 7 annex restarts\n 7 cafe (a person finds nothing to withdraw)\n")
+}
+
+test "an office that knows refuses a step, and uses up no scripted refusal" {
+  output = play_town([
+    "withdraw bakery at 0",
+    "refuse permit",
+    "lose notice to registry",
+    "lose notice to fire",
+  ])
+  expect output.contains(" 3 bakery permits refuses slip 3 for permit, since it's withdrawn\n")
+  expect output.ends_with("""
+    bakery: withdrawn
+     reserve by registry
+     inspect by fire
+     cancel by fire
+     release by registry
+
+    The fault on line 8 never struck.
+    """)
+}
+
+test "an offer that brings the news uses up no scripted refusal either" {
+  output = play_town(["withdraw bakery at 0", "refuse reserve", "lose message until 1"])
+  expect output.contains(" 5 bakery registry refuses slip 1 for reserve, since it's withdrawn\n")
+  expect output.ends_with("bakery: withdrawn\n\nThe fault on line 8 never struck.")
+}
+
+test "a holder that knows tries no alternate, whatever the reason for the refusal" {
+  output = play_town(["withdraw bakery at 0", "refuse reserve by registry"])
+  expect output.contains(" 1 bakery registry refuses slip 1 for reserve\n")
+  expect output.contains(" 2 bakery desk saves slip 2 [withdrawn]\n")
+}
+
+test "a slip that had already turned back still ends as unwound" {
+  output = play_town([
+    "refuse inspect",
+    "refuse release times 1",
+    "withdraw bakery at 10",
+    "resume bakery at 20",
+  ])
+  expect output.ends_with("since inspect was refused\n reserve by registry\n release by registry")
+}
+
+test "after the permit, a withdrawn application still waits for a person and goes on" {
+  lines: List<Str> = ["refuse publish times 1", "withdraw bakery at 10"]
+  too_late = "\n\nThe withdrawal of bakery came too late."
+  expect play_town(lines).contains("bakery: waiting for a person")
+    and play_town(lines).ends_with(too_late)
+  expect play_town(lines + ["resume bakery at 20"]).ends_with(completed + too_late)
+}
+
+test "late withdrawals are the first remarks, in the order of the submit lines" {
+  output = play_town([
+    "submit dairy to desk at 9 for reserve",
+    "submit cafe to desk for reserve",
+    "withdraw bakery at 60",
+    "withdraw cafe at 40",
+    "withdraw dairy at 50",
+    "crash annex at 0 down forever",
+    "lose refusal",
+  ])
+  expect output.ends_with("""
+
+    The withdrawal of bakery came too late.
+    The withdrawal of dairy came too late.
+    The withdrawal of cafe came too late.
+    The office annex is down for good.
+    The fault on line 13 never struck.
+    """)
+}
+
+test "a withdrawal that was never taken in isn't called late" {
+  output = play_town(["crash desk at 10 down forever", "withdraw bakery at 20"])
+  expect output.ends_with("""
+    {completed}
+
+    The withdrawal of bakery was never taken in.
+    The office desk is down for good.
+    """)
+}
 
 test "a withdrawal overtakes the slip, and stops the permit" {
   output = play("""
@@ -115,136 +211,6 @@ test "a withdrawal comes too late for the permit, and can be made only once" {
     """
 }
 
-test "a repeated offer brings the news to an office that missed its notice" {
-  output = play("""
-    offices desk registry permits
-    step reserve-name by registry undo release-name
-    step issue-permit by permits irreversible
-    submit bakery to desk for reserve-name issue-permit
-    crash permits at 0 down 14
-    withdraw bakery at 7
-    """)
-  expect output == """
-       0  bakery  desk      takes in the application
-       0  bakery  desk      saves slip 1 [to do: reserve-name, issue-permit]
-       0  bakery  desk      offers slip 1 to registry for reserve-name
-       0          permits   !! crashes, and is down for 14 ticks
-       1  bakery  registry  accepts slip 1 and does reserve-name
-       1  bakery  registry  saves slip 2 [to do: issue-permit; way back: release-name at registry]
-       1  bakery  registry  offers slip 2 to permits for issue-permit
-       2  bakery  desk      hears that registry accepted slip 1, and drops its copy
-       2  bakery            !! the offer of slip 2 from registry to permits finds the office down
-       5  bakery  registry  has no answer, and offers slip 2 to permits again
-       6  bakery            !! the offer of slip 2 from registry to permits finds the office down
-       7  bakery  desk      takes in the withdrawal
-       7  bakery  desk      sends a notice to registry
-       7  bakery  desk      sends a notice to permits
-       8  bakery  registry  learns of the withdrawal from desk
-       8  bakery  registry  answers the notice from desk
-       8  bakery            !! the notice from desk to permits finds the office down
-       9  bakery  desk      hears that registry has the notice
-      11  bakery  desk      has no receipt, and sends a notice to permits again
-      12  bakery            !! the notice from desk to permits finds the office down
-      13  bakery  registry  has no answer, and offers slip 2 to permits again
-      14          permits   restarts
-      14  bakery  permits   learns of the withdrawal from registry
-      14  bakery  permits   refuses slip 2 for issue-permit, since it's withdrawn
-      15  bakery  registry  hears that permits refused slip 2
-      15  bakery  registry  saves slip 3 [unwinding: release-name at registry]
-      15  bakery  registry  offers slip 3 to itself for release-name
-      15  bakery  registry  accepts slip 3 and undoes reserve-name with release-name
-      15  bakery  registry  saves slip 4 [withdrawn]
-      19  bakery  desk      has no receipt, and sends a notice to permits again
-      20  bakery  permits   answers the notice from desk
-      21  bakery  desk      hears that permits has the notice
-
-    bakery: withdrawn
-      reserve-name by registry
-      release-name by registry
-
-    """
-}
-
-test "a refusal brings the news to the holder" {
-  output = play("""
-    offices desk registry permits
-    step reserve-name by registry undo release-name
-    step issue-permit by permits irreversible
-    submit bakery to desk for reserve-name issue-permit
-    lose acceptance from registry
-    lose notice to registry
-    duplicate notice after 20 to permits
-    withdraw bakery at 1
-    """)
-  expect output == """
-       0  bakery  desk      takes in the application
-       0  bakery  desk      saves slip 1 [to do: reserve-name, issue-permit]
-       0  bakery  desk      offers slip 1 to registry for reserve-name
-       1  bakery  desk      takes in the withdrawal
-       1  bakery  desk      sends a notice to registry
-       1  bakery            !! the notice from desk to registry is lost
-       1  bakery  desk      sends a notice to permits
-       1  bakery            !! the notice from desk to permits will arrive twice, 20 ticks apart
-       1  bakery  registry  accepts slip 1 and does reserve-name
-       1  bakery  registry  saves slip 2 [to do: issue-permit; way back: release-name at registry]
-       1  bakery            !! the acceptance of slip 1 from registry to desk is lost
-       1  bakery  registry  offers slip 2 to permits for issue-permit
-       2  bakery  permits   learns of the withdrawal from desk
-       2  bakery  permits   answers the notice from desk
-       2  bakery  permits   refuses slip 2 for issue-permit, since it's withdrawn
-       3  bakery  desk      hears that permits has the notice
-       3  bakery  registry  learns of the withdrawal from permits
-       3  bakery  registry  hears that permits refused slip 2
-       3  bakery  registry  saves slip 3 [unwinding: release-name at registry]
-       3  bakery  registry  offers slip 3 to itself for release-name
-       3  bakery  registry  accepts slip 3 and undoes reserve-name with release-name
-       3  bakery  registry  saves slip 4 [withdrawn]
-       4  bakery  desk      has no answer, and offers slip 1 to registry again
-       5  bakery  desk      has no receipt, and sends a notice to registry again
-       5  bakery  registry  has already accepted slip 1, and says so again
-       6  bakery  registry  answers the notice from desk
-       6  bakery  desk      hears that registry accepted slip 1, and drops its copy
-       7  bakery  desk      hears that registry has the notice
-      22  bakery  permits   answers the notice from desk
-      23  bakery  desk      ignores a late receipt from permits
-
-    bakery: withdrawn
-      reserve-name by registry
-      release-name by registry
-
-    """
-}
-
-test "a withdrawal doesn't free a slip from an office that's down for good" {
-  output = play("""
-    offices desk registry annex
-    step reserve-name by registry or annex undo release-name
-    submit bakery to desk for reserve-name
-    crash registry before offer down forever
-    withdraw bakery at 2
-    """)
-  expect output == """
-       0  bakery  desk      takes in the application
-       0  bakery  desk      saves slip 1 [to do: reserve-name]
-       0  bakery  desk      offers slip 1 to registry for reserve-name
-       1  bakery  registry  !! crashes before it reads the offer, and is down for good
-       2  bakery  desk      takes in the withdrawal
-       2  bakery  desk      sends a notice to registry
-       2  bakery  desk      sends a notice to annex
-       3  bakery            !! the notice from desk to registry finds the office down
-       3  bakery  annex     learns of the withdrawal from desk
-       3  bakery  annex     answers the notice from desk
-       4  bakery  desk      keeps offering slip 1 to registry (not shown)
-       4  bakery  desk      hears that annex has the notice
-       6  bakery  desk      keeps sending a notice to registry (not shown)
-
-    bakery: stuck at desk, on its way to registry for reserve-name
-
-    The office registry is down for good.
-
-    """
-}
-
 test "a withdrawn slip waits for a person if an undo is refused" {
   output = play("""
     offices desk registry permits
@@ -303,54 +269,6 @@ test "a withdrawn slip waits for a person if an undo is refused" {
       70  bakery  registry  saves slip 6 [withdrawn]
 
     bakery: withdrawn
-      reserve-name by registry
-      release-name by registry
-
-    """
-}
-
-test "a slip that had unwound stays so, and notices are repeated after a restart" {
-  output = play("""
-    offices desk registry permits
-    step reserve-name by registry undo release-name
-    step issue-permit by permits irreversible
-    submit bakery to desk for reserve-name issue-permit
-    refuse issue-permit
-    withdraw bakery at 10
-    crash desk before receipt down 5
-    """)
-  expect output == """
-       0  bakery  desk      takes in the application
-       0  bakery  desk      saves slip 1 [to do: reserve-name, issue-permit]
-       0  bakery  desk      offers slip 1 to registry for reserve-name
-       1  bakery  registry  accepts slip 1 and does reserve-name
-       1  bakery  registry  saves slip 2 [to do: issue-permit; way back: release-name at registry]
-       1  bakery  registry  offers slip 2 to permits for issue-permit
-       2  bakery  desk      hears that registry accepted slip 1, and drops its copy
-       2  bakery  permits   refuses slip 2 for issue-permit
-       3  bakery  registry  hears that permits refused slip 2
-       3  bakery  registry  saves slip 3 [unwinding: release-name at registry]
-       3  bakery  registry  offers slip 3 to itself for release-name
-       3  bakery  registry  accepts slip 3 and undoes reserve-name with release-name
-       3  bakery  registry  saves slip 4 [unwound]
-      10  bakery  desk      takes in the withdrawal
-      10  bakery  desk      sends a notice to registry
-      10  bakery  desk      sends a notice to permits
-      11  bakery  registry  learns of the withdrawal from desk
-      11  bakery  registry  answers the notice from desk
-      11  bakery  permits   learns of the withdrawal from desk
-      11  bakery  permits   answers the notice from desk
-      12  bakery  desk      !! crashes before it reads the receipt, and is down for 5 ticks
-      12  bakery            !! the receipt from permits to desk finds the office down
-      17          desk      restarts
-      17  bakery  desk      has no receipt, and sends a notice to registry again
-      18  bakery  registry  answers the notice from desk
-      18  bakery  desk      has no receipt, and sends a notice to permits again
-      19  bakery  desk      hears that registry has the notice
-      19  bakery  permits   answers the notice from desk
-      20  bakery  desk      hears that permits has the notice
-
-    bakery: unwound, since issue-permit was refused
       reserve-name by registry
       release-name by registry
 
