@@ -1,4 +1,5 @@
 import ./office { Body, OfferId }
+import ./plays { play_town, strikes }
 import ./samples { inspect, reserve }
 import ./slip { Slip }
 
@@ -112,4 +113,60 @@ test "the fault that strikes is the first in the script that fits" (seed: u32) {
 
   expect faults.unused_lines()
     == lines.filter(fault => fault.strikes == 0).map(fault => fault.line_number)
+}
+
+// The registry offers slip 2 to the fire office, where it arrives at tick 2.
+fn strikes_inspection(filter: Str) -> Bool {
+  output = play_town(["submit cafe to desk for reserve", "refuse inspect {filter}"])
+  has_struck = output.contains("fire refuses")
+  expect has_struck != output.ends_with("The fault on line 8 never struck.")
+  has_struck
+}
+
+test strikes_inspection {
+  "by fire from registry for bakery slip 2 since 2 until 3" => true
+  "from desk" => false
+  "for cafe"  => false
+  "slip 1"    => false
+  "since 3"   => false
+  "until 2"   => false
+}
+
+test strikes {
+  "lose offer from desk until 1"               => true
+  "lose offer from desk since 1"               => false
+  "delay offer by 2 from desk until 1"         => true
+  "delay offer by 2 from desk since 1"         => false
+  "duplicate offer after 2 from desk until 1"  => true
+  "duplicate offer after 2 from desk since 1"  => false
+  "crash registry before offer down 2 until 1" => false
+  "crash registry before offer down 2 since 1" => true
+  "crash registry after offer down 2 until 1"  => false
+  "crash registry after offer down 2 since 1"  => true
+}
+
+test "a fault strikes only its own kind of message" {
+  fault = each(
+    "lose KIND",
+    "delay KIND by 2",
+    "duplicate KIND after 2",
+    "crash registry before KIND down 2",
+    "crash registry after KIND down 2",
+  )
+  kind = each("offer", "acceptance", "refusal", "message")
+  expect strikes(fault.replace("KIND", kind)) == (kind != "refusal")
+}
+
+test "a fault with an end strikes every time until then" {
+  expect play_town(["lose offer until 13"]).count("is lost") == 3
+  expect play_town(["lose offer until 13 times 2"]).count("is lost") == 2
+}
+
+test "only the first fault that fits strikes, and the summary names each that never did" {
+  output =
+    play_town(["delay offer by 2 until 1", "lose offer until 1", "duplicate offer after 2 until 1"])
+  expect output.contains(" 3 bakery registry accepts slip 1")
+  expect output.ends_with(
+    "\n\nThe fault on line 8 never struck.\nThe fault on line 9 never struck."
+  )
 }

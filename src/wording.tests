@@ -1,4 +1,4 @@
-import ./plays { play }
+import ./plays { play, play_town }
 import ./script
 
 // OFFICE is offered a slip by another office and by itself, is named in a resume and isn't, and
@@ -48,4 +48,18 @@ test "a word of the trace can name an office unless two events would then read t
   })
 
   expect misjudged == []
+}
+
+test "each save shows what's left to do, or to undo" {
+  output = play_town(["refuse permit", "refuse release times 1", "resume bakery at 20"])
+  expect output.lines().filter_map(line => line.cut_text(" saves slip ").1) == [
+    "1 [to do: reserve, inspect, permit, publish]",
+    "2 [to do: inspect, permit, publish; way back: release at registry]",
+    "3 [to do: permit, publish; way back: cancel at fire, release at registry]",
+    "4 [unwinding: cancel at fire, release at registry]",
+    "5 [unwinding: release at registry]",
+    "6 [waiting for a person; unwinding: release at registry]",
+    "7 [unwinding: release at registry]",
+    "8 [unwound]",
+  ]
 }

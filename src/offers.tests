@@ -1,0 +1,68 @@
+// How offers and their answers move a slip, when they're refused, lost, late or repeated.
+import ./plays { completed, play_town }
+
+test "a refusal sends the slip to the alternate, which later undoes the step" {
+  output = play_town(["refuse reserve by registry", "refuse permit"])
+  expect output.contains(" 1 bakery registry refuses slip 1 for reserve\n")
+  expect output.contains(" 2 bakery desk offers slip 2 to annex for reserve\n")
+  expect output.contains("fire saves slip 5 [unwinding: cancel at fire, release at annex]\n")
+  expect output.contains("fire offers slip 5 to itself for cancel\n")
+  expect output.contains("annex accepts slip 6 and undoes reserve with release\n")
+  expect output.ends_with("""
+    bakery: unwound, since permit was refused
+     reserve by annex
+     inspect by fire
+     cancel by fire
+     release by annex
+    """)
+}
+
+test "lost offers are repeated ever more slowly, and never go to the alternate" {
+  output = play_town(["lose offer to registry times 6"])
+  for tick in [4, 12, 28, 60, 124, 188] {
+    expect output.contains(" {tick} bakery desk has no answer, and offers slip 1 to registry again")
+  }
+
+  expect output.count("!! the offer of slip 1 from desk to registry is lost") == 6
+  expect not output.contains("annex") and output.ends_with(completed)
+}
+
+test "the sender keeps its copy if the acceptance is lost, and the step isn't done again" {
+  output = play_town(["lose acceptance"])
+  expect output.count("is lost") == 1
+  expect output.contains(" 5 bakery registry has already accepted slip 1, and says so again")
+  expect output.contains(" 6 bakery desk hears that registry accepted slip 1, and drops its copy")
+  expect output.ends_with(completed)
+}
+
+test "the alternate isn't asked until the refusal is heard" {
+  output = play_town(["refuse reserve times 1", "lose refusal"])
+  expect output.contains(" 5 bakery registry has already refused slip 1, and says so again")
+  expect output.contains(" 6 bakery desk offers slip 2 to annex for reserve")
+}
+
+test "a straggling offer is still refused after the office has become willing" {
+  output =
+    play_town(["refuse reserve times 1", each("delay offer by 30", "duplicate offer after 30")])
+  expect output.contains(" 31 bakery registry has already refused slip 1, and says so again")
+  expect output.contains(" 32 bakery desk ignores a late answer from registry about slip 1")
+  expect output.ends_with(completed.replace("registry", "annex"))
+}
+
+test "a straggling offer doesn't redo a step that has been undone" {
+  output = play_town(["refuse inspect", "duplicate message after 30 until 20"])
+  expect output.ends_with("was refused\n reserve by registry\n release by registry")
+}
+
+test "a repeated offer doesn't use up a scripted refusal" {
+  output = play_town(["refuse reserve times 2", "duplicate offer after 1"])
+  expect output.ends_with("bakery: unwound, since reserve was refused")
+}
+
+test "what an office sends to itself takes no time, and only a crash can lose it" {
+  cafe = "submit cafe to registry for reserve"
+  fault = each("lose offer", "delay offer by 9", "duplicate offer after 9")
+  output = play_town([cafe, "{fault} for cafe"])
+  expect output.contains(" 0 cafe registry accepts slip 1") and output.ends_with("never struck.")
+  expect play_town([cafe, "crash registry at 0 down 7"]).contains(" 7 cafe registry accepts slip 1")
+}
