@@ -183,3 +183,70 @@ test "a withdrawal doesn't free a slip from an office that's down for good" {
 
     """
 }
+
+test "late answers from a closed office still count after their desk has restarted" {
+  output = play("""
+    offices desk registry annex
+    step reserve by registry or annex undo release
+    submit shop to desk for reserve
+    submit cafe to desk for reserve
+    submit farm to desk for reserve
+    refuse reserve by registry for farm
+    delay acceptance by 40 for shop
+    delay acceptance by 19 for cafe
+    delay refusal by 19
+    crash registry at 2 down forever
+    crash desk at 10 down 2
+    crash desk at 18 down 2
+    lose offer to annex
+    """)
+  expect output == """
+       0  shop  desk      takes in the application
+       0  shop  desk      saves slip 1 [to do: reserve]
+       0  shop  desk      offers slip 1 to registry for reserve
+       0  cafe  desk      takes in the application
+       0  cafe  desk      saves slip 1 [to do: reserve]
+       0  cafe  desk      offers slip 1 to registry for reserve
+       0  farm  desk      takes in the application
+       0  farm  desk      saves slip 1 [to do: reserve]
+       0  farm  desk      offers slip 1 to registry for reserve
+       1  shop  registry  accepts slip 1 and does reserve
+       1  shop  registry  saves slip 2 [completed]
+       1  shop            !! the acceptance of slip 1 from registry to desk is delayed by 40 ticks
+       1  cafe  registry  accepts slip 1 and does reserve
+       1  cafe  registry  saves slip 2 [completed]
+       1  cafe            !! the acceptance of slip 1 from registry to desk is delayed by 19 ticks
+       1  farm  registry  refuses slip 1 for reserve
+       1  farm            !! the refusal of slip 1 from registry to desk is delayed by 19 ticks
+       2        registry  !! crashes, and is down for good
+       4  shop  desk      keeps offering slip 1 to registry (not shown)
+       4  cafe  desk      keeps offering slip 1 to registry (not shown)
+       4  farm  desk      keeps offering slip 1 to registry (not shown)
+      10        desk      !! crashes, and is down for 2 ticks
+      12        desk      restarts
+      18        desk      !! crashes, and is down for 2 ticks
+      20        desk      restarts
+      21  cafe  desk      hears that registry accepted slip 1, and drops its copy
+      21  farm  desk      hears that registry refused slip 1
+      21  farm  desk      saves slip 2 [to do: reserve]
+      21  farm  desk      offers slip 2 to annex for reserve
+      21  farm            !! the offer of slip 2 from desk to annex is lost
+      25  farm  desk      has no answer, and offers slip 2 to annex again
+      26  farm  annex     accepts slip 2 and does reserve
+      26  farm  annex     saves slip 3 [completed]
+      27  farm  desk      hears that annex accepted slip 2, and drops its copy
+      42  shop  desk      hears that registry accepted slip 1, and drops its copy
+
+    shop: completed
+      reserve by registry
+
+    cafe: completed
+      reserve by registry
+
+    farm: completed
+      reserve by annex
+
+    The office registry is down for good.
+
+    """
+}

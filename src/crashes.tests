@@ -1,5 +1,5 @@
 // Offices that crash and restart, and the people who wait at their doors.
-import ./plays { completed, play_town }
+import ./plays { completed, play, play_town }
 
 test "an office that crashes before it reads an offer does the step after its restart" {
   output = play_town(["crash registry before offer down 6"])
@@ -108,4 +108,115 @@ test "a restart carries on with the offers that the last one didn't reach" {
   expect output.contains(" 10 bakery desk has no answer")
   expect output.contains(" 20 cafe desk has no answer")
   expect output.contains(" 21 bakery desk has no answer")
+}
+
+test "an office that crashes after the last undo doesn't do it again" {
+  output = play("""
+    offices desk registry annex fire permits
+    step reserve by registry or annex undo release
+    step inspect by fire undo cancel
+    step permit by permits irreversible
+    submit shop to desk for permit reserve inspect
+    refuse reserve by registry
+    refuse permit
+    crash annex after offer down 6 from fire
+    """)
+  expect output == """
+       0  shop  desk      takes in the application
+       0  shop  desk      saves slip 1 [to do: reserve, inspect, permit]
+       0  shop  desk      offers slip 1 to registry for reserve
+       1  shop  registry  refuses slip 1 for reserve
+       2  shop  desk      hears that registry refused slip 1
+       2  shop  desk      saves slip 2 [to do: reserve, inspect, permit]
+       2  shop  desk      offers slip 2 to annex for reserve
+       3  shop  annex     accepts slip 2 and does reserve
+       3  shop  annex     saves slip 3 [to do: inspect, permit; way back: release at annex]
+       3  shop  annex     offers slip 3 to fire for inspect
+       4  shop  desk      hears that annex accepted slip 2, and drops its copy
+       4  shop  fire      accepts slip 3 and does inspect
+       4  shop  fire      saves slip 4 [to do: permit; way back: cancel at fire, release at annex]
+       4  shop  fire      offers slip 4 to permits for permit
+       5  shop  annex     hears that fire accepted slip 3, and drops its copy
+       5  shop  permits   refuses slip 4 for permit
+       6  shop  fire      hears that permits refused slip 4
+       6  shop  fire      saves slip 5 [unwinding: cancel at fire, release at annex]
+       6  shop  fire      offers slip 5 to itself for cancel
+       6  shop  fire      accepts slip 5 and undoes inspect with cancel
+       6  shop  fire      saves slip 6 [unwinding: release at annex]
+       6  shop  fire      offers slip 6 to annex for release
+       7  shop  annex     accepts slip 6 and undoes reserve with release
+       7  shop  annex     saves slip 7 [unwound]
+       7  shop  annex     !! crashes before it sends anything, and is down for 6 ticks
+      10  shop  fire      has no answer, and offers slip 6 to annex again
+      11  shop            !! the offer of slip 6 from fire to annex finds the office down
+      13        annex     restarts
+      18  shop  fire      has no answer, and offers slip 6 to annex again
+      19  shop  annex     has already accepted slip 6, and says so again
+      20  shop  fire      hears that annex accepted slip 6, and drops its copy
+
+    shop: unwound, since permit was refused
+      reserve by annex
+      inspect by fire
+      cancel by fire
+      release by annex
+
+    """
+}
+
+test "a restart serves the door first, and a second one carries on with the backlog" {
+  output = play("""
+    offices desk registry
+    step reserve by registry undo release
+    submit shop to desk for reserve
+    submit cafe to desk for reserve
+    submit farm to desk at 4 for reserve
+    lose offer until 12
+    crash desk at 1 down 9
+    crash desk at 3 down 1
+    crash desk at 11 down 1
+    """)
+  expect output == """
+       0  shop  desk      takes in the application
+       0  shop  desk      saves slip 1 [to do: reserve]
+       0  shop  desk      offers slip 1 to registry for reserve
+       0  shop            !! the offer of slip 1 from desk to registry is lost
+       0  cafe  desk      takes in the application
+       0  cafe  desk      saves slip 1 [to do: reserve]
+       0  cafe  desk      offers slip 1 to registry for reserve
+       0  cafe            !! the offer of slip 1 from desk to registry is lost
+       1        desk      !! crashes, and is down for 9 ticks
+       3        desk      !! crashes, and is down for 7 ticks
+       4  farm  desk      is down, so a person waits at the door
+      10        desk      restarts
+      10  farm  desk      takes in the application
+      10  farm  desk      saves slip 1 [to do: reserve]
+      10  farm  desk      offers slip 1 to registry for reserve
+      10  farm            !! the offer of slip 1 from desk to registry is lost
+      10  shop  desk      has no answer, and offers slip 1 to registry again
+      10  shop            !! the offer of slip 1 from desk to registry is lost
+      11        desk      !! crashes, and is down for 1 tick
+      12        desk      restarts
+      12  cafe  desk      has no answer, and offers slip 1 to registry again
+      13  cafe  registry  accepts slip 1 and does reserve
+      13  cafe  registry  saves slip 2 [completed]
+      13  farm  desk      has no answer, and offers slip 1 to registry again
+      14  cafe  desk      hears that registry accepted slip 1, and drops its copy
+      14  farm  registry  accepts slip 1 and does reserve
+      14  farm  registry  saves slip 2 [completed]
+      14  shop  desk      has no answer, and offers slip 1 to registry again
+      15  farm  desk      hears that registry accepted slip 1, and drops its copy
+      15  shop  registry  accepts slip 1 and does reserve
+      15  shop  registry  saves slip 2 [completed]
+      16  shop  desk      hears that registry accepted slip 1, and drops its copy
+
+    shop: completed
+      reserve by registry
+
+    cafe: completed
+      reserve by registry
+
+    farm: completed
+      reserve by registry
+
+    """
 }

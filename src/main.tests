@@ -51,6 +51,16 @@ test "nothing is run if the script can't be read" with scenarios {
   })
 }
 
+test "a tick that's too large is refused, and so is a step that's submitted twice" with scenarios {
+  start = "offices desk\nstep reserve by desk undo release\nsubmit shop to desk"
+  with_tool(() => {
+    expect run_command("", input: "{start} at 1000001 for reserve\n")
+      == rejection(`line 3: expected a number from 0 to 1000000, but found "1000001"`)
+    expect run_command("", input: "{start} for reserve reserve\n")
+      == rejection(`line 3: "reserve" is listed twice`)
+  })
+}
+
 test "a command that follows a lone carriage return isn't dropped" with scenarios {
   mixed = "# One shop\roffices desk registry\r\nstep reserve by registry undo release\n"
     + "submit shop to desk for reserve # the name is taken\rrefuse reserve\r\rlose acceptance\r"
@@ -131,6 +141,57 @@ test "a seed repeats its chaos" with scenarios {
     expect run_command("storm --seed 7") != run_command("storm --seed 8")
     calm = each("chaos 0 percent until 200", "chaos 100 percent until 0")
     expect run_command("", input: "{bakery}\n{calm}") == CommandResult { stdout: bakery_trace }
+  })
+}
+
+// People keep seeds, so a change in how chaos draws its faults would break their scripts.
+test "a seed gives the trace that it always has" with scenarios {
+  storm = """
+    offices desk registry annex permits
+    step reserve by registry or annex undo release
+    step permit by permits irreversible
+    submit shop to desk for reserve permit
+    chaos 25 percent until 30
+    """
+  trace = """
+       0  shop  desk      takes in the application
+       0  shop  desk      saves slip 1 [to do: reserve, permit]
+       0  shop  desk      offers slip 1 to registry for reserve
+       1  shop  registry  accepts slip 1 and does reserve
+       1  shop  registry  saves slip 2 [to do: permit; way back: release at registry]
+       1  shop  registry  offers slip 2 to permits for permit
+       2  shop  desk      !! crashes before it reads the acceptance, and is down for 3 ticks
+       2  shop  permits   refuses slip 2 for permit
+       3  shop  registry  hears that permits refused slip 2
+       3  shop  registry  saves slip 3 [unwinding: release at registry]
+       3  shop  registry  offers slip 3 to itself for release
+       3  shop  registry  accepts slip 3 and undoes reserve with release
+       3  shop  registry  saves slip 4 [unwound]
+       5        desk      restarts
+       5  shop  desk      has no answer, and offers slip 1 to registry again
+       5  shop            !! the offer of slip 1 from desk to registry is lost
+       9  shop  desk      has no answer, and offers slip 1 to registry again
+      10  shop  registry  has already accepted slip 1, and says so again
+      11  shop  desk      !! crashes before it reads the acceptance, and is down for 1 tick
+      12        desk      restarts
+      12  shop  desk      has no answer, and offers slip 1 to registry again
+      13  shop  registry  !! crashes before it reads the offer, and is down for 10 ticks
+      16  shop  desk      has no answer, and offers slip 1 to registry again
+      16  shop            !! the offer of slip 1 from desk to registry will arrive twice, 3 ticks apart
+      17  shop            !! the offer of slip 1 from desk to registry finds the office down
+      20  shop            !! the offer of slip 1 from desk to registry finds the office down
+      23        registry  restarts
+      24  shop  desk      has no answer, and offers slip 1 to registry again
+      25  shop  registry  has already accepted slip 1, and says so again
+      26  shop  desk      hears that registry accepted slip 1, and drops its copy
+
+    shop: unwound, since permit was refused
+      reserve by registry
+      release by registry
+
+    """
+  with_tool(() => {
+    expect run_command("--seed 7", input: storm) == CommandResult { stdout: trace }
   })
 }
 

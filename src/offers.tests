@@ -1,5 +1,5 @@
 // How offers and their answers move a slip, when they're refused, lost, late or repeated.
-import ./plays { completed, play_town }
+import ./plays { completed, play, play_town }
 
 test "a refusal sends the slip to the alternate, which later undoes the step" {
   output = play_town(["refuse reserve by registry", "refuse permit"])
@@ -65,4 +65,48 @@ test "what an office sends to itself takes no time, and only a crash can lose it
   output = play_town([cafe, "{fault} for cafe"])
   expect output.contains(" 0 cafe registry accepts slip 1") and output.ends_with("never struck.")
   expect play_town([cafe, "crash registry at 0 down 7"]).contains(" 7 cafe registry accepts slip 1")
+}
+
+test "an offer that's lost six times is refused once, though the refusal arrives twice" {
+  output = play("""
+    offices desk registry annex
+    step reserve by registry or annex undo release
+    submit shop to desk for reserve
+    lose offer to registry times 6
+    delay offer by 1 to registry until 100
+    refuse reserve by registry times 1
+    duplicate refusal after 9 from registry
+    """)
+  expect output == """
+       0  shop  desk      takes in the application
+       0  shop  desk      saves slip 1 [to do: reserve]
+       0  shop  desk      offers slip 1 to registry for reserve
+       0  shop            !! the offer of slip 1 from desk to registry is lost
+       4  shop  desk      has no answer, and offers slip 1 to registry again
+       4  shop            !! the offer of slip 1 from desk to registry is lost
+      12  shop  desk      has no answer, and offers slip 1 to registry again
+      12  shop            !! the offer of slip 1 from desk to registry is lost
+      28  shop  desk      has no answer, and offers slip 1 to registry again
+      28  shop            !! the offer of slip 1 from desk to registry is lost
+      60  shop  desk      has no answer, and offers slip 1 to registry again
+      60  shop            !! the offer of slip 1 from desk to registry is lost
+     124  shop  desk      has no answer, and offers slip 1 to registry again
+     124  shop            !! the offer of slip 1 from desk to registry is lost
+     188  shop  desk      has no answer, and offers slip 1 to registry again
+     189  shop  registry  refuses slip 1 for reserve
+     189  shop            !! the refusal of slip 1 from registry to desk will arrive twice, 9 ticks apart
+     190  shop  desk      hears that registry refused slip 1
+     190  shop  desk      saves slip 2 [to do: reserve]
+     190  shop  desk      offers slip 2 to annex for reserve
+     191  shop  annex     accepts slip 2 and does reserve
+     191  shop  annex     saves slip 3 [completed]
+     192  shop  desk      hears that annex accepted slip 2, and drops its copy
+     199  shop  desk      ignores a late answer from registry about slip 1
+
+    shop: completed
+      reserve by annex
+
+    The fault on line 5 never struck.
+
+    """
 }
