@@ -1,5 +1,6 @@
 // The simulated clock, and the jobs that are waiting for it.
-import ./script { Tick }
+
+pub type Tick = Int
 
 // When in its tick a job runs.
 pub type Phase = opening | ordinary

@@ -1,8 +1,8 @@
 // The faults that a script injects, and the messages that they strike.
 import random
+import ./agenda { Tick }
 import ./office { Kind, Message }
 import ./outages { Downtime }
-import ./script { Tick }
 import ./slip { ApplicationName, OfficeName }
 
 const longest_random_ticks = 20

@@ -1,5 +1,5 @@
 // Which offices are down, and until when.
-import ./script { Tick }
+import ./agenda { Tick }
 import ./slip { OfficeName }
 
 pub type Downtime = ticks(Tick) | forever

@@ -1,4 +1,5 @@
 // Reads a script, whose lines README.md describes. A name has to be declared before it's used.
+import ./agenda { Tick }
 import ./faults { Chaos, Effect, Fault, Filter }
 import ./line { Line }
 import ./office { Kind }
@@ -7,8 +8,6 @@ import ./slip { ApplicationName, OfficeName, Step }
 
 // A stalled slip is offered again at a steady rate, so the length of a trace follows from this.
 const max_number = 1_000_000
-
-pub type Tick = Int
 
 // Something that happens at a set time.
 pub type Cue =

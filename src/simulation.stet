@@ -1,12 +1,12 @@
 // Plays a script on the network, and traces what happens. It decides when messages arrive, but
 // never where a slip goes.
 import unicode
-import ./agenda { Agenda, Beat }
+import ./agenda { Agenda, Beat, Tick }
 import ./faults { Faults }
 import ./network { MessageId, Network }
 import ./office { Event, Message, Request, Verdict, first_wait, next_wait }
 import ./outages { Downtime, Outages }
-import ./script { Cue, Script, Tick }
+import ./script { Cue, Script }
 import ./slip { OfficeName, Step }
 import ./wording
 
