@@ -115,9 +115,16 @@ pub fn Slip.status(self) -> Status {
     return if @is_withdrawn { :withdrawn } else { :unwound }
   }
 
-  last = done - @undone - 1
+  last = @step_to_undo()
   if @steps[last].undo is none or @is_undo_refused { return :waiting_for_person }
   :traveling(Task { direction: :undo, step: last, office: @done_by[last] })
+}
+
+// The position of the last step that stands, which is the next to be undone.
+pub fn Slip.step_to_undo(self) -> Size {
+  require @undone < @done_by.size
+
+  @done_by.size - @undone - 1
 }
 
 // Whether the slip is completed, or an irreversible step has been done. Those come last.
@@ -176,14 +183,14 @@ pub fn Slip.after_refusal(self, knows_of_withdrawal: Bool) -> Slip {
 pub fn Slip.after_resuming(self, named: OfficeName?) -> Slip? {
   require @status() is :waiting_for_person
 
-  done = @done_by.size
   if @is_undo_refused {
     // The step may list other offices, but they have nothing to undo.
-    if named is some(office) and office != @done_by[done - @undone - 1] { return none }
+    if named is some(office) and office != @done_by[@step_to_undo()] { return none }
     return Slip { ..self, serial: @serial + 1, is_undo_refused: false }
   }
 
   // All the step's offices have refused it, so the refusals of those before the named one stand.
-  refusals = if named is some(office) { try @steps[done].offices.find(office) } else { 0 }
+  step = @steps[@done_by.size]
+  refusals = if named is some(office) { try step.offices.find(office) } else { 0 }
   Slip { ..self, serial: @serial + 1, refusals, skipped: refusals }
 }

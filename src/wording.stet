@@ -126,7 +126,6 @@ fn ending(slip: Slip) -> Text {
 
 // What brought a slip to a halt.
 fn refused_work(slip: Slip) -> Text {
-  done = slip.done_by.size
-  if not slip.is_undo_refused { return slip.steps[done].name }
-  "undoing {slip.steps[done - slip.undone - 1].name}"
+  if not slip.is_undo_refused { return slip.steps[slip.done_by.size].name }
+  "undoing {slip.steps[slip.step_to_undo()].name}"
 }
