@@ -16,13 +16,13 @@ pub type Cue =
   | withdraw(ApplicationName, OfficeName)
   | crash(OfficeName, Downtime)
 
+pub data Application { submitted_to: OfficeName, has_withdraw_line: Bool = false }
+
 pub data Script {
   offices: Set<OfficeName> = Set(),
   steps: Map<Text, Step> = Map(),
   actions: Set<Text> = Set(),  // the names of the steps, and of what undoes them
-  applications: Set<ApplicationName> = Set(),
-  submitted_to: Map<ApplicationName, OfficeName> = Map(),
-  to_withdraw: Set<ApplicationName> = Set(),  // those that have a withdraw line
+  applications: Map<ApplicationName, Application> = Map(),  // in the order of their submit lines
   cues: List<(Tick, Cue)> = [],
   faults: List<Fault> = [],
   chaos: Chaos? = none,
@@ -57,25 +57,30 @@ pub fn parse(text: Str) -> Script {
 // A line may end in LF, CR LF or a lone CR.
 fn with_lf_ends(text: Str) -> Text { text.replace("\r\n", "\n").replace("\r", "\n") }
 
-fn read_new_name(edit line: Line, edit names: Set<Text>, kind: Str) -> Text {
+fn read_new_name(edit line: Line, kind: Str, is_declared: fn(Str) -> Bool) -> Text {
   name = line.word("the {kind}'s name")
-  if names.has(name) { fail line.error("the name \"{name}\" is already taken") }
-  names.add(name)
+  if is_declared(name) { fail line.error("the name \"{name}\" is already taken") }
   name
 }
 
-fn read_known_name(edit line: Line, names: Set<Text>, kind: Str) -> Text {
+fn read_known_name(edit line: Line, kind: Str, is_declared: fn(Str) -> Bool) -> Text {
   name = line.word("the {kind}'s name")
-  if not names.has(name) { fail line.error("no {kind} \"{name}\" has been declared") }
+  if not is_declared(name) { fail line.error("no {kind} \"{name}\" has been declared") }
   name
 }
 
 fn Script.read_office(self, edit line: Line) -> OfficeName {
-  read_known_name(edit line, @offices, "office")
+  read_known_name(edit line, "office", name => @offices.has(name))
 }
 
 fn Script.read_application(self, edit line: Line) -> ApplicationName {
-  read_known_name(edit line, @applications, "application")
+  read_known_name(edit line, "application", name => @applications.has(name))
+}
+
+fn Script.declare_action(edit self, edit line: Line, kind: Str) -> Text {
+  action = read_new_name(edit line, kind, name => @actions.has(name))
+  @actions.add(action)
+  action
 }
 
 fn read_count(edit line: Line) -> Int { line.whole_number(1, max_number) }
@@ -84,17 +89,18 @@ fn read_tick(edit line: Line) -> Tick { line.whole_number(0, max_number) }
 // offices NAME...
 fn Script.read_offices(edit self, edit line: Line) {
   loop {
-    name = read_new_name(edit line, edit @offices, "office")
+    office = read_new_name(edit line, "office", name => @offices.has(name))
 
     // The trace has these words where it could also have an office's name.
-    if name is "itself" | "again" { fail line.error("an office can't be called \"{name}\"") }
+    if office is "itself" | "again" { fail line.error("an office can't be called \"{office}\"") }
+    @offices.add(office)
     if line.is_finished() { return }
   }
 }
 
 // step NAME by OFFICE [or OFFICE]... (undo NAME | irreversible)
 fn Script.read_step(edit self, edit line: Line) {
-  name = read_new_name(edit line, edit @actions, "step")
+  name = @declare_action(edit line, "step")
   line.keyword("by")
   var offices: List<OfficeName> = [@read_office(edit line)]
   while line.skip("or") {
@@ -104,7 +110,7 @@ fn Script.read_step(edit self, edit line: Line) {
   }
 
   undo: Text? = if line.skip("undo") {
-    read_new_name(edit line, edit @actions, "undo")
+    @declare_action(edit line, "undo")
   } else if line.skip("irreversible") {
     none
   } else {
@@ -116,7 +122,7 @@ fn Script.read_step(edit self, edit line: Line) {
 
 // submit APPLICATION to OFFICE [at TICK] for STEP...
 fn Script.read_submit(edit self, edit line: Line) {
-  application = read_new_name(edit line, edit @applications, "application")
+  application = read_new_name(edit line, "application", name => @applications.has(name))
   line.keyword("to")
   office = @read_office(edit line)
   tick = if line.skip("at") { read_tick(edit line) } else { 0 }
@@ -128,7 +134,7 @@ fn Script.read_submit(edit self, edit line: Line) {
     steps[name] = @steps.get(name) else fail line.error("no step \"{name}\" has been declared")
   }
 
-  @submitted_to[application] = office
+  @applications[application] = Application { submitted_to: office }
   @cues.push((tick, :submit(application, office, steps.values())))
 }
 
@@ -145,13 +151,14 @@ fn Script.read_resume(edit self, edit line: Line) {
 fn Script.read_withdraw(edit self, edit line: Line) {
   application = @read_application(edit line)
   line.keyword("at")
-  @to_withdraw.add(application)
-  @cues.push((read_tick(edit line), :withdraw(application, @submitted_to[application])))
+  @applications[application].has_withdraw_line = true
+  office = @applications[application].submitted_to
+  @cues.push((read_tick(edit line), :withdraw(application, office)))
 }
 
 // refuse ACTION [by OFFICE] [FILTER]...
 fn Script.read_refuse(edit self, edit line: Line) {
-  action = read_known_name(edit line, @actions, "step or undo")
+  action = read_known_name(edit line, "step or undo", name => @actions.has(name))
   to: OfficeName? = if line.skip("by") { @read_office(edit line) } else { none }
   @finish_fault(edit line, :refuse, Filter { action, to })
 }

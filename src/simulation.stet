@@ -49,14 +49,14 @@ pub fn run<E>(script: Script, seed: Int, print: fn(Str) fails E) {
   print(simulation.summary(script))
 }
 
-fn widest(names: Set<Text>) -> Int { names.map(name => unicode.display_width(name)).max() else 0 }
+fn widest(names: [Text]) -> Int { names.map(name => unicode.display_width(name)).max() else 0 }
 
 fn Simulation.new(script: Script, seed: Int) -> Simulation {
   var simulation = Simulation {
     network: Network(script.offices.keys()),
     faults: Faults(script.faults, script.chaos, seed),
-    application_width: widest(script.applications),
-    office_width: widest(script.offices),
+    application_width: widest(script.applications.keys()),
+    office_width: widest(script.offices.keys()),
   }
 
   for (tick, cue) in script.cues { simulation.agenda.add(tick, :cue(cue)) }
@@ -305,7 +305,7 @@ fn Simulation.note(edit self, application: Str, office: Str, text: Str) {
 
 fn Simulation.summary(self, script: Script) -> Text {
   var text = ""
-  for application in script.applications {
+  for application, _ in script.applications {
     text.add(match @network.journeys.get(application) {
       some(journey) => "\n" + wording.summary(journey)
       none => "\n{application}: never taken in\n"
@@ -313,15 +313,15 @@ fn Simulation.summary(self, script: Script) -> Text {
   }
 
   var remarks = ""
-  for application in script.applications {
+  for application, _ in script.applications {
     if @network.withdrawn_at.has(application)
         and @network.journeys[application].slip.is_too_late_to_withdraw() {
       remarks.add("The withdrawal of {application} came too late.\n")
     }
   }
 
-  for application in script.applications {
-    if script.to_withdraw.has(application) and not @network.withdrawn_at.has(application) {
+  for application, scripted in script.applications {
+    if scripted.has_withdraw_line and not @network.withdrawn_at.has(application) {
       remarks.add("The withdrawal of {application} was never taken in.\n")
     }
   }
