@@ -8,6 +8,7 @@ import ./office { Event, Message, Request, Verdict, first_wait, next_wait }
 import ./outages { Downtime, Outages }
 import ./script { Cue, Script }
 import ./slip { OfficeName, Step }
+import ./summary
 import ./wording
 
 const travel_ticks = 1
@@ -46,7 +47,7 @@ pub fn run<E>(script: Script, seed: Int, print: fn(Str) fails E) {
     simulation.unprinted.clear()
   }
 
-  print(simulation.summary(script))
+  print(summary.write(script, simulation.network, simulation.outages, simulation.faults))
 }
 
 fn widest(names: [Text]) -> Int { names.map(name => unicode.display_width(name)).max() else 0 }
@@ -301,35 +302,4 @@ fn Simulation.note(edit self, application: Str, office: Str, text: Str) {
   tick = "{@agenda.now}".pad_start(4)
   @unprinted.add("{tick}  {unicode.pad_end(application, @application_width)}  ")
   @unprinted.add("{unicode.pad_end(office, @office_width)}  {text}\n")
-}
-
-fn Simulation.summary(self, script: Script) -> Text {
-  var text = ""
-  for application, _ in script.applications {
-    text.add(match @network.journeys.get(application) {
-      some(journey) => "\n" + wording.summary(journey)
-      none => "\n{application}: never taken in\n"
-    })
-  }
-
-  var remarks = ""
-  for application, _ in script.applications {
-    if @network.withdrawn_at.has(application)
-        and @network.journeys[application].slip.is_too_late_to_withdraw() {
-      remarks.add("The withdrawal of {application} came too late.\n")
-    }
-  }
-
-  for application, scripted in script.applications {
-    if scripted.has_withdraw_line and not @network.withdrawn_at.has(application) {
-      remarks.add("The withdrawal of {application} was never taken in.\n")
-    }
-  }
-
-  for office in script.offices {
-    if @outages.is_down_for_good(office) { remarks.add("The office {office} is down for good.\n") }
-  }
-
-  for line in @faults.unused_lines() { remarks.add("The fault on line {line} never struck.\n") }
-  if remarks.is_empty() { text } else { "{text}\n{remarks}" }
 }

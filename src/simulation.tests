@@ -55,7 +55,8 @@ fn play_every_turn(script: Script, seed: Int) -> Text {
     }
   }
 
-  simulation.unprinted + simulation.summary(script)
+  simulation.unprinted
+    + summary.write(script, simulation.network, simulation.outages, simulation.faults)
 }
 
 test "sleeping through turns changes nothing that's printed" (seed: u32) {

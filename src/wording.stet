@@ -1,8 +1,7 @@
-// The words of the trace and of the summary.
-import ./network { Journey }
+// The words of the trace.
 import ./office { Event, Message }
 import ./outages { Downtime }
-import ./slip { Direction, Slip, Task }
+import ./slip { Direction, Slip }
 
 pub fn ticks(count: Int) -> Text { count.with_noun("tick", "ticks") }
 
@@ -102,30 +101,4 @@ fn route(slip: Slip, direction: Direction) -> Text {
   way_back = undos.join(", ")
   if direction is :undo { return "unwinding: {way_back}" }
   if undos.is_empty() { "to do: {remaining}" } else { "to do: {remaining}; way back: {way_back}" }
-}
-
-// How an application ended, and then a line for each piece of work that was done on it.
-pub fn summary(journey: Journey) -> Text {
-  slip = journey.slip
-  var text = "{slip.application}: {ending(slip)}\n"
-  for task in journey.work { text.add("  {slip.action(task)} by {task.office}\n") }
-  text
-}
-
-fn ending(slip: Slip) -> Text {
-  match slip.status() {
-    :completed => "completed"
-    :unwound => "unwound, since {refused_work(slip)} was refused"
-    :withdrawn => "withdrawn"
-    :waiting_for_person =>
-      "waiting for a person at {slip.holder}, since {refused_work(slip)} was refused"
-    :traveling(task) =>
-      "stuck at {slip.holder}, on its way to {task.office} for {slip.action(task)}"
-  }
-}
-
-// What brought a slip to a halt.
-fn refused_work(slip: Slip) -> Text {
-  if not slip.is_undo_refused { return slip.steps[slip.done_by.size].name }
-  "undoing {slip.steps[slip.step_to_undo()].name}"
 }
