@@ -9,12 +9,16 @@ import ./slip { ApplicationName, OfficeName, Step }
 // A stalled slip is offered again at a steady rate, so the length of a trace follows from this.
 const max_number = 1_000_000
 
+// A person's visit to an office. To resume, they go to whichever office holds the slip by then.
+pub data Errand { application: ApplicationName, purpose: Purpose }
+
+pub type Purpose =
+  | submit(office: OfficeName, steps: List<Step>)
+  | resume(named: OfficeName?)
+  | withdraw(office: OfficeName)
+
 // Something that happens at a set time.
-pub type Cue =
-  | submit(ApplicationName, OfficeName, List<Step>)
-  | resume(ApplicationName, named: OfficeName?)
-  | withdraw(ApplicationName, OfficeName)
-  | crash(OfficeName, Downtime)
+pub type Cue = errand(Errand) | crash(OfficeName, Downtime)
 
 pub data Application { submitted_to: OfficeName, has_withdraw_line: Bool = false }
 
@@ -135,7 +139,7 @@ fn Script.read_submit(edit self, edit line: Line) {
   }
 
   @applications[application] = Application { submitted_to: office }
-  @cues.push((tick, :submit(application, office, steps.values())))
+  @add_errand(tick, application, :submit(office, steps.values()))
 }
 
 // resume APPLICATION at TICK [with OFFICE]
@@ -144,7 +148,7 @@ fn Script.read_resume(edit self, edit line: Line) {
   line.keyword("at")
   tick = read_tick(edit line)
   named: OfficeName? = if line.skip("with") { @read_office(edit line) } else { none }
-  @cues.push((tick, :resume(application, named)))
+  @add_errand(tick, application, :resume(named))
 }
 
 // withdraw APPLICATION at TICK
@@ -153,7 +157,11 @@ fn Script.read_withdraw(edit self, edit line: Line) {
   line.keyword("at")
   @applications[application].has_withdraw_line = true
   office = @applications[application].submitted_to
-  @cues.push((read_tick(edit line), :withdraw(application, office)))
+  @add_errand(read_tick(edit line), application, :withdraw(office))
+}
+
+fn Script.add_errand(edit self, tick: Tick, application: Str, take purpose: Purpose) {
+  @cues.push((tick, :errand(Errand { application, purpose })))
 }
 
 // refuse ACTION [by OFFICE] [FILTER]...

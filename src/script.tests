@@ -15,12 +15,14 @@ fn problem(line: Str) -> Text {
 test "a script declares offices and steps, and submits applications" {
   reserve = Step { name: "reserve", offices: ["registry", "annex"], undo: "release" }
   permit = Step { name: "permit", offices: ["desk"], undo: none }
-  expect parse(header).cues == [(3, :submit("bakery", "desk", [permit, reserve]))]
+  errand = Errand { application: "bakery", purpose: :submit("desk", [permit, reserve]) }
+  expect parse(header).cues == [(3, :errand(errand))]
 }
 
 test "a withdrawal goes to the office that the application was submitted to" {
   script = parse("{header}\nsubmit cafe to annex for permit\nwithdraw bakery at 7")
-  expect script.cues.last() == (7, :withdraw("bakery", "desk"))
+  errand = Errand { application: "bakery", purpose: :withdraw("desk") }
+  expect script.cues.last() == (7, :errand(errand))
 }
 
 test "a script from Windows reads the same" {

@@ -6,8 +6,8 @@ import ./faults { Faults }
 import ./network { MessageId, Network }
 import ./office { Event, Message, Request, Verdict, first_wait, next_wait }
 import ./outages { Downtime, Outages }
-import ./script { Cue, Script }
-import ./slip { OfficeName, Step }
+import ./script { Cue, Errand, Script }
+import ./slip { OfficeName }
 import ./summary
 import ./wording
 
@@ -30,7 +30,7 @@ type Simulation {
   faults: Faults,
   outages: Outages = Outages(),
   agenda: Agenda<Job> = Agenda(),
-  at_door: Map<OfficeName, List<Cue>> = Map(),  // the errands that wait for a restart, in order
+  at_door: Map<OfficeName, List<Errand>> = Map(),  // those that wait for a restart, in order
   backlogs: Map<OfficeName, Backlog> = Map(),
   endless: Set<Request> = Set(),  // those that the trace has said will never be answered
   application_width: Int,
@@ -66,7 +66,8 @@ fn Simulation.new(script: Script, seed: Int) -> Simulation {
 
 fn Simulation.perform(edit self, job: Job) {
   match job {
-    :cue(cue) => @follow(cue)
+    :cue(:errand(errand)) => @run_errand(errand)
+    :cue(:crash(office, downtime)) => @crash("", office, downtime, "")
     :arrival(id) => @deliver(id)
     :timeout(timer) => if timer.crash_count == @outages.crash_count(timer.office) {
       @repeat(timer.office, timer.request, timer.next_wait)
@@ -79,61 +80,34 @@ fn Simulation.perform(edit self, job: Job) {
   }
 }
 
-fn Simulation.follow(edit self, cue: Cue) {
-  match cue {
-    :submit(application, office, steps) => @submit(application, office, steps)
-    :resume(application, named) => @resume(application, named)
-    :withdraw(application, office) => @withdraw(application, office)
-    :crash(office, downtime) => @crash("", office, downtime, "")
+// A person who finds the office down joins the queue at its door.
+fn Simulation.run_errand(edit self, take errand: Errand) {
+  application = errand.application
+  office = @office_for(errand) else return @note(application, "", wording.finding_nothing(errand))
+  if @outages.is_down(office) {
+    @note(application, office, "is down, so a person waits at the door")
+    return @at_door.get_or_insert(office, []).push(errand)
   }
-}
 
-fn Simulation.submit(edit self, application: Str, office: Str, steps: [Step]) {
-  if not @get_in(application, office, :submit(application, office, steps)) { return }
   @wake(office)
-  outcome = @network.submit(application, steps, office)
-  @note(application, office, "takes in the application")
+  outcome = match errand.purpose {
+    :submit(_, steps) => @network.submit(application, steps, office)
+    :resume(named) => @network.resume(application, office, named)
+      else return @note(application, office, wording.cannot_send(named))
+    :withdraw(_) => @network.withdraw(application, office)
+      else return @note(application, "", wording.finding_nothing(errand))
+  }
+
+  @note(application, office, wording.serving(errand))
   @note_save(outcome.event)
   @send_all(outcome.sent)
 }
 
-fn Simulation.resume(edit self, application: Str, named: OfficeName?) {
-  office = @waiting_at(application)
-    else return @note(application, "", "(a person finds nothing to resume)")
-
-  if not @get_in(application, office, :resume(application, named)) { return }
-  @wake(office)
-  outcome = @network.resume(application, office, named) else {
-    to = named else panic("the holder has the newest slip, and can always ask again")
-    return @note(application, office, "can't send the slip to {to}, so it goes on waiting")
-  }
-
-  @note(application, office, "is told by a person to try {named else "again"}")
-  @note_save(outcome.event)
-  @send_all(outcome.sent)
-}
-
-fn Simulation.withdraw(edit self, application: Str, office: Str) {
-  if not @get_in(application, office, :withdraw(application, office)) { return }
-  @wake(office)
-  outcome = @network.withdraw(application, office)
-    else return @note(application, "", "(a person finds nothing to withdraw)")
-
-  @note(application, office, "takes in the withdrawal")
-  @send_all(outcome.sent)
-}
-
-fn Simulation.waiting_at(self, application: Str) -> OfficeName? {
-  slip = (try @network.journeys.get(application)).slip
+// Returns none for a resume of a slip that isn't waiting.
+fn Simulation.office_for(self, errand: Errand) -> OfficeName? {
+  if errand.purpose is :submit(office, _) | :withdraw(office) { return office }
+  slip = (try @network.journeys.get(errand.application)).slip
   if slip.status() is :waiting_for_person { slip.holder } else { none }
-}
-
-// Returns whether the office is up. A person who finds it down joins the queue at its door.
-fn Simulation.get_in(edit self, application: Str, office: Str, take errand: Cue) -> Bool {
-  if not @outages.is_down(office) { return true }
-  @note(application, office, "is down, so a person waits at the door")
-  @at_door.get_or_insert(office, []).push(errand)
-  false
 }
 
 fn Simulation.deliver(edit self, id: MessageId) {
@@ -185,7 +159,7 @@ fn Simulation.restart(edit self, office: Str) {
   now = @agenda.now
   @backlogs[office] = Backlog { beat: @agenda.start_beat(), turns, next_turn: now, wakes_at: now }
   @set_alarm(office, now)
-  for errand in @at_door.swap_remove(office) else [] { @follow(errand) }
+  for errand in @at_door.swap_remove(office) else [] { @run_errand(errand) }
 }
 
 // Repeats one request a tick, since a whole backlog at once keeps crash-prone offices knocking each

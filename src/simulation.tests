@@ -40,7 +40,9 @@ fn play_every_turn(script: Script, seed: Int) -> Text {
         turns_left[office] = simulation.network.offices[office].outbox.size()
         crash_count = simulation.outages.crash_count(office)
         simulation.agenda.add(0, :alarm(Alarm { office, crash_count }))
-        for errand in simulation.at_door.swap_remove(office) else [] { simulation.follow(errand) }
+        for errand in simulation.at_door.swap_remove(office) else [] {
+          simulation.run_errand(errand)
+        }
       }
       :alarm(Alarm { office, crash_count }) => while crash_count
             == simulation.outages.crash_count(office)

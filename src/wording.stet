@@ -1,7 +1,8 @@
 // The words of the trace.
 import ./office { Event, Message }
 import ./outages { Downtime }
-import ./slip { Direction, Slip }
+import ./script { Errand }
+import ./slip { Direction, OfficeName, Slip }
 
 pub fn ticks(count: Int) -> Text { count.with_noun("tick", "ticks") }
 
@@ -15,6 +16,28 @@ pub fn length(downtime: Downtime) -> Text {
 pub fn name(message: Message) -> Text {
   of_slip = if message.serial() is some(serial) { " of slip {serial}" } else { "" }
   "the {message.kind().name}{of_slip} from {message.from} to {message.to}"
+}
+
+// What an office did for a person.
+pub fn serving(errand: Errand) -> Text {
+  match errand.purpose {
+    :submit(_, _) => "takes in the application"
+    :resume(named) => "is told by a person to try {named else "again"}"
+    :withdraw(_) => "takes in the withdrawal"
+  }
+}
+
+pub fn finding_nothing(errand: Errand) -> Text {
+  match errand.purpose {
+    :submit(_, _) => panic("an office that's up takes in every application")
+    :resume(_) => "(a person finds nothing to resume)"
+    :withdraw(_) => "(a person finds nothing to withdraw)"
+  }
+}
+
+pub fn cannot_send(named: OfficeName?) -> Text {
+  to = named else panic("the holder has the newest slip, and can always ask again")
+  "can't send the slip to {to}, so it goes on waiting"
 }
 
 // What an office did about a message.
