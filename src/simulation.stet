@@ -1,15 +1,15 @@
 // Plays a script on the network, and traces what happens. It decides when messages arrive, but
 // never where a slip goes.
-import unicode
 import ./agenda { Agenda, Beat, Tick }
 import ./faults { Faults }
-import ./network { MessageId, Network }
+import ./network { MessageId, Network, Outcome }
 import ./office { Event, Message, Request, Verdict, first_wait, next_wait }
 import ./outages { Downtime, Outages }
 import ./script { Cue, Errand, Script }
 import ./slip { OfficeName }
 import ./summary
-import ./wording
+import ./trace { Entry, Trace }
+import ./wording { CrashPoint }
 
 const travel_ticks = 1
 
@@ -28,14 +28,12 @@ type Job = cue(Cue) | arrival(MessageId) | timeout(Timer) | restart(OfficeName) 
 type Simulation {
   network: Network,
   faults: Faults,
+  trace: Trace,
   outages: Outages = Outages(),
   agenda: Agenda<Job> = Agenda(),
   at_door: Map<OfficeName, List<Errand>> = Map(),  // those that wait for a restart, in order
   backlogs: Map<OfficeName, Backlog> = Map(),
   endless: Set<Request> = Set(),  // those that the trace has said will never be answered
-  application_width: Int,
-  office_width: Int,
-  unprinted: Text = "",
 }
 
 // Runs until nothing more can happen. `print` gets the output a few whole lines at a time.
@@ -43,21 +41,17 @@ pub fn run<E>(script: Script, seed: Int, print: fn(Str) fails E) {
   var simulation = Simulation(script, seed)
   while simulation.agenda.next() is some(job) {
     simulation.perform(job)
-    print(simulation.unprinted)
-    simulation.unprinted.clear()
+    simulation.trace.flush(print)
   }
 
   print(summary.write(script, simulation.network, simulation.outages, simulation.faults))
 }
 
-fn widest(names: [Text]) -> Int { names.map(name => unicode.display_width(name)).max() else 0 }
-
 fn Simulation.new(script: Script, seed: Int) -> Simulation {
   var simulation = Simulation {
     network: Network(script.offices.keys()),
     faults: Faults(script.faults, script.chaos, seed),
-    application_width: widest(script.applications.keys()),
-    office_width: widest(script.offices.keys()),
+    trace: Trace(script.applications.keys(), script.offices.keys()),
   }
 
   for (tick, cue) in script.cues { simulation.agenda.add(tick, :cue(cue)) }
@@ -67,7 +61,7 @@ fn Simulation.new(script: Script, seed: Int) -> Simulation {
 fn Simulation.perform(edit self, job: Job) {
   match job {
     :cue(:errand(errand)) => @run_errand(errand)
-    :cue(:crash(office, downtime)) => @crash("", office, downtime, "")
+    :cue(:crash(office, downtime)) => @crash(office, downtime, :set_time)
     :arrival(id) => @deliver(id)
     :timeout(timer) => if timer.crash_count == @outages.crash_count(timer.office) {
       @repeat(timer.office, timer.request, timer.next_wait)
@@ -82,23 +76,21 @@ fn Simulation.perform(edit self, job: Job) {
 
 // A person who finds the office down joins the queue at its door.
 fn Simulation.run_errand(edit self, take errand: Errand) {
-  application = errand.application
-  office = @office_for(errand) else return @note(application, "", wording.finding_nothing(errand))
+  office = @office_for(errand) else return @note(wording.nothing_to_resume(errand.application))
   if @outages.is_down(office) {
-    @note(application, office, "is down, so a person waits at the door")
+    @note(wording.waiting_at_door(errand, office))
     return @at_door.get_or_insert(office, []).push(errand)
   }
 
   @wake(office)
-  outcome = match errand.purpose {
-    :submit(_, steps) => @network.submit(application, steps, office)
-    :resume(named) => @network.resume(application, office, named)
-      else return @note(application, office, wording.cannot_send(named))
-    :withdraw(_) => @network.withdraw(application, office)
-      else return @note(application, "", wording.finding_nothing(errand))
+  served: Outcome? = match errand.purpose {
+    :submit(_, steps) => @network.submit(errand.application, steps, office)
+    :resume(named) => @network.resume(errand.application, office, named)
+    :withdraw(_) => @network.withdraw(errand.application, office)
   }
 
-  @note(application, office, wording.serving(errand))
+  outcome = served else return @note(wording.turning_away(errand, office))
+  @note(wording.serving(errand, office))
   @note_save(outcome.event)
   @send_all(outcome.sent)
 }
@@ -112,35 +104,31 @@ fn Simulation.office_for(self, errand: Errand) -> OfficeName? {
 
 fn Simulation.deliver(edit self, id: MessageId) {
   message = @network.message(id)
-  application = message.application()
   if @outages.is_down(message.to) {
     @network.lose(id)
-    return @note(application, "", "!! {wording.name(message)} finds the office down")
+    return @note(wording.finding_office_down(message))
   }
 
   if @faults.strike(:on_arrival, message, @agenda.now) is some(:crash_before(downtime)) {
     @network.lose(id)
-    return @crash(application, message.to, downtime, " before it reads the {message.kind().name}")
+    return @crash(message.to, downtime, :before_reading(message.application(), message.kind()))
   }
 
   @wake(message.to)
   verdict = @verdict_on(message)
   outcome = @network.deliver(id, verdict)
-  if outcome.has_learned {
-    @note(application, message.to, "learns of the withdrawal from {message.from}")
-  }
-
-  @note(application, message.to, wording.reaction(message, outcome.event))
+  if outcome.has_learned { @note(wording.learning(message)) }
+  @note(wording.reaction(message, outcome.event))
   @note_save(outcome.event)
   if @faults.strike(:after_save, message, @agenda.now) is some(:crash_after(downtime)) {
     for unsent in outcome.sent { @network.lose(unsent) }
-    return @crash(application, message.to, downtime, " before it sends anything")
+    return @crash(message.to, downtime, :before_sending(message.application()))
   }
 
   @send_all(outcome.sent)
 }
 
-fn Simulation.crash(edit self, application: Str, office: Str, downtime: Downtime, moment: Str) {
+fn Simulation.crash(edit self, office: Str, downtime: Downtime, point: CrashPoint) {
   @wake(office)
   @backlogs.swap_remove(office)
   @outages.begin(office, @agenda.now, downtime)
@@ -148,13 +136,13 @@ fn Simulation.crash(edit self, application: Str, office: Str, downtime: Downtime
 
   // An earlier outage may outlast this one.
   left = @outages.remaining(office, @agenda.now) else panic("it has just crashed")
-  @note(application, office, "!! crashes{moment}, and is down {wording.length(left)}")
+  @note(wording.crashing(office, point, left))
 }
 
 // The office can't tell which of its requests got out before the crash, so it repeats them all.
 fn Simulation.restart(edit self, office: Str) {
   if not @outages.end_if_due(office, @agenda.now) { return }
-  @note("", office, "restarts")
+  @note(wording.restarting(office))
   turns = @network.offices[office].outbox.size()
   now = @agenda.now
   @backlogs[office] = Backlog { beat: @agenda.start_beat(), turns, next_turn: now, wakes_at: now }
@@ -220,7 +208,7 @@ fn Simulation.repeat(edit self, office: Str, request: Request, wait: Tick) {
       @network.lose(id)
       if @endless.has(request) { continue }
       @endless.add(request)
-      @note(message.application(), office, wording.sending_for_ever(message))
+      @note(wording.sending_for_ever(message))
     } else {
       @send(id, wait, is_repeat: true)
     }
@@ -231,7 +219,7 @@ fn Simulation.repeat(edit self, office: Str, request: Request, wait: Tick) {
 fn Simulation.send(edit self, id: MessageId, wait: Tick, is_repeat: Bool) {
   message = @network.message(id)
   if message.request() is some(request) {
-    @note(message.application(), message.from, wording.sending(message, is_repeat))
+    @note(wording.sending(message, is_repeat))
     @set_timer(message.from, request, wait)
   }
 
@@ -245,35 +233,25 @@ fn Simulation.set_timer(edit self, office: Str, request: Request, wait: Tick) {
 }
 
 fn Simulation.transmit(edit self, id: MessageId, message: Message) {
-  fate = match @faults.strike(:in_transit, message, @agenda.now) {
-    none => return @agenda.add(travel_ticks, :arrival(id))
-    some(:lose) => {
-      @network.lose(id)
-      "is lost"
-    }
-    some(:delay(ticks)) => {
-      @agenda.add(travel_ticks + ticks, :arrival(id))
-      "is delayed by {wording.ticks(ticks)}"
-    }
-    some(:duplicate(ticks)) => {
+  effect = @faults.strike(:in_transit, message, @agenda.now)
+    else return @agenda.add(travel_ticks, :arrival(id))
+
+  @note(wording.mishap_in_transit(message, effect))
+  match effect {
+    :lose => @network.lose(id)
+    :delay(ticks) => @agenda.add(travel_ticks + ticks, :arrival(id))
+    :duplicate(ticks) => {
       @agenda.add(travel_ticks, :arrival(id))
       @agenda.add(travel_ticks + ticks, :arrival(@network.duplicate(id)))
-      "will arrive twice, {wording.ticks(ticks)} apart"
     }
     else => panic("that fault doesn't strike in transit")
   }
-
-  @note(message.application(), "", "!! {wording.name(message)} {fate}")
 }
 
 fn Simulation.note_save(edit self, event: Event) {
   if event is :took_in(slip) | :accepted(_, slip) | :heard_refusal(slip) | :resumed(slip) {
-    @note(slip.application, slip.holder, wording.saving(slip))
+    @note(wording.saving(slip))
   }
 }
 
-fn Simulation.note(edit self, application: Str, office: Str, text: Str) {
-  tick = "{@agenda.now}".pad_start(4)
-  @unprinted.add("{tick}  {unicode.pad_end(application, @application_width)}  ")
-  @unprinted.add("{unicode.pad_end(office, @office_width)}  {text}\n")
-}
+fn Simulation.note(edit self, entry: Entry) { @trace.add(@agenda.now, entry) }

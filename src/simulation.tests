@@ -22,8 +22,7 @@ test "the work of a run is in proportion to its trace" (seed: u32) {
   while simulation.agenda.next() is some(job) {
     simulation.perform(job)
     jobs += 1
-    lines += simulation.unprinted.count("\n")
-    simulation.unprinted.clear()
+    simulation.trace.flush(text => lines += text.count("\n"))
   }
 
   expect jobs <= 2 * lines
@@ -36,7 +35,7 @@ fn play_every_turn(script: Script, seed: Int) -> Text {
   while simulation.agenda.next() is some(job) {
     match job {
       :restart(office) => if simulation.outages.end_if_due(office, simulation.agenda.now) {
-        simulation.note("", office, "restarts")
+        simulation.note(wording.restarting(office))
         turns_left[office] = simulation.network.offices[office].outbox.size()
         crash_count = simulation.outages.crash_count(office)
         simulation.agenda.add(0, :alarm(Alarm { office, crash_count }))
@@ -57,7 +56,7 @@ fn play_every_turn(script: Script, seed: Int) -> Text {
     }
   }
 
-  simulation.unprinted
+  simulation.trace.unprinted
     + summary.write(script, simulation.network, simulation.outages, simulation.faults)
 }
 
