@@ -5,13 +5,22 @@ pub type Tick = Int
 // When in its tick a job runs.
 pub type Phase = opening | ordinary
 
-// The place in each tick of a job that always ends by adding itself for the next tick. Such a job
-// can sleep through the ticks in which it has nothing to do, and still come back in its place.
-// Beats are numbered in the order in which they start, and come in that order in every tick.
+// A job that always ends by adding itself for the next tick has a steady place among each tick's
+// jobs. A beat stands for that place. A job that's added on a beat can skip any number of ticks,
+// and still runs where it would have, had it added itself in every one of them.
+//
+// Beats are numbered as they start, and pass in that order in every tick. So they cut a tick into
+// slots, and any other job runs in the slot before one of them:
+//
+//     slot 0, beat 0, slot 1, beat 1, ..., the slot after the last beat
 pub type Beat = Int
 
-// `beat` is the first one that doesn't come before the job.
+// `beat` is the one that the job is on, or the one that its slot comes before.
 data Entry<T> { tick: Tick, phase: Phase, beat: Beat, order: Int, job: T }
+
+// The order of a job that's on a beat, which puts it after every job in that beat's slot, even one
+// that's added later.
+const after_slot = Int.max_value()
 
 pub type Agenda<T> {
   pub readonly now: Tick = 0,
@@ -21,8 +30,8 @@ pub type Agenda<T> {
   added: Int = 0,
 }
 
-// Jobs for the same phase of a tick run in the order in which they were added. Their beats agree
-// with that order, and only serve to place the jobs that have slept.
+// Jobs for the same phase of a tick run in the order in which they were added. Slots never change
+// that order, since a job that's added later for the same tick never gets an earlier slot.
 fn is_sooner<T>(a: Entry<T>, b: Entry<T>) -> Bool {
   (a.tick, Int(a.phase), a.beat, a.order) < (b.tick, Int(b.phase), b.beat, b.order)
 }
@@ -32,12 +41,11 @@ pub fn Agenda.new<T>() -> Agenda<T> { Agenda {} }
 pub fn Agenda.add(edit self, wait: Tick, take job: T, phase: Phase = :ordinary) {
   require wait >= if phase is :opening { 1 } else { 0 }
 
-  // By now every beat would have added itself for this tick, those that are over for the next, and
-  // none for a later one.
+  // The job comes after each beat whose job would already have added itself for that tick.
   beat = match wait {
-    0 => @beats_started
-    1 => @beat
-    else => 0
+    0 => @beats_started  // All of them would have.
+    1 => @beat           // Those that are over in this tick would have.
+    else => 0            // None would, since they only add themselves for the next tick.
   }
 
   @entries.push(Entry { tick: @now + wait, phase, beat, order: @added, job }, is_sooner)
@@ -58,7 +66,7 @@ pub fn Agenda.next_tick_of(self, beat: Beat) -> Tick {
 pub fn Agenda.add_on_beat(edit self, beat: Beat, tick: Tick, take job: T) {
   require tick >= @next_tick_of(beat)
 
-  @entries.push(Entry { tick, phase: :ordinary, beat, order: Int.max_value(), job }, is_sooner)
+  @entries.push(Entry { tick, phase: :ordinary, beat, order: after_slot, job }, is_sooner)
 }
 
 // Moves the clock on to the next job, and returns it.

@@ -16,7 +16,7 @@ fn Plain.next(edit self) -> Job? {
   }
 }
 
-test "a job that sleeps on its beat runs just where it would have, had it woken every tick" (
+test "a job that skips ticks on its beat runs just where it would have, had it skipped none" (
   seed: u32,
 ) {
   var rng = random.new(seed), agenda = Agenda<Int>(), plain = Plain {}, name = 0

@@ -101,7 +101,7 @@ pub fn Network.new(office_names: [OfficeName]) -> Network {
   Network { offices, directory: Set.of(office_names) }
 }
 
-pub fn Network.message(self, id: MessageId) -> Message { @mail.in_flight[id] }
+pub fn Network.message(self, id: MessageId) -> read Message { @mail.in_flight[id] }
 
 pub fn Network.submit(edit self, application: Str, steps: [Step], office: Str) -> Outcome {
   require not @journeys.has(application)

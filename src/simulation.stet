@@ -1,29 +1,19 @@
 // Plays a script on the network, and traces what happens. It decides when messages arrive, but
 // never where a slip goes.
-import ./agenda { Agenda, Beat, Tick }
+import ./agenda { Agenda, Tick }
+import ./backlogs { Backlogs }
 import ./faults { Faults }
+import ./jobs { Job, Timer }
 import ./network { MessageId, Network, Outcome }
 import ./office { Event, Message, Request, Verdict, first_wait, next_wait }
 import ./outages { Downtime, Outages }
-import ./script { Cue, Errand, Script }
+import ./script { Errand, Script }
 import ./slip { OfficeName }
 import ./summary
 import ./trace { Entry, Trace }
 import ./wording { CrashPoint }
 
 const travel_ticks = 1
-
-// An office's wait for the answer to a request. It isn't saved, so it's void after another crash.
-data Timer { office: OfficeName, request: Request, next_wait: Tick, crash_count: Int }
-
-// A restarted office has `turns` requests of its outbox to go through, one a tick from `next_turn`.
-// The simulation sleeps through the turns that would show nothing, and catches up when it wakes.
-data Backlog { beat: Beat, turns: Int, next_turn: Tick, wakes_at: Tick }
-
-// The time to look at a backlog. Another crash voids this too, and so does waking early.
-data Alarm { office: OfficeName, crash_count: Int }
-
-type Job = cue(Cue) | arrival(MessageId) | timeout(Timer) | restart(OfficeName) | alarm(Alarm)
 
 type Simulation {
   network: Network,
@@ -32,8 +22,7 @@ type Simulation {
   outages: Outages = Outages(),
   agenda: Agenda<Job> = Agenda(),
   at_door: Map<OfficeName, List<Errand>> = Map(),  // those that wait for a restart, in order
-  backlogs: Map<OfficeName, Backlog> = Map(),
-  endless: Set<Request> = Set(),  // those that the trace has said will never be answered
+  backlogs: Backlogs = Backlogs(),
 }
 
 // Runs until nothing more can happen. `print` gets the output a few whole lines at a time.
@@ -59,6 +48,7 @@ fn Simulation.new(script: Script, seed: Int) -> Simulation {
 }
 
 fn Simulation.perform(edit self, job: Job) {
+  @backlogs.prepare_for(job, edit @network, edit @agenda)
   match job {
     :cue(:errand(errand)) => @run_errand(errand)
     :cue(:crash(office, downtime)) => @crash(office, downtime, :set_time)
@@ -67,9 +57,9 @@ fn Simulation.perform(edit self, job: Job) {
       @repeat(timer.office, timer.request, timer.next_wait)
     }
     :restart(office) => @restart(office)
-    :alarm(alarm) => if alarm.crash_count == @outages.crash_count(alarm.office)
-        and @backlogs.get(alarm.office)?.wakes_at == @agenda.now {
-      @work_off(alarm.office)
+    :turn(booking) => {
+      request = @backlogs.take_turn(booking, edit @network, edit @agenda) else return
+      @repeat(booking.office, request, first_wait)
     }
   }
 }
@@ -82,7 +72,6 @@ fn Simulation.run_errand(edit self, take errand: Errand) {
     return @at_door.get_or_insert(office, []).push(errand)
   }
 
-  @wake(office)
   served: Outcome? = match errand.purpose {
     :submit(_, steps) => @network.submit(errand.application, steps, office)
     :resume(named) => @network.resume(errand.application, office, named)
@@ -103,7 +92,7 @@ fn Simulation.office_for(self, errand: Errand) -> OfficeName? {
 }
 
 fn Simulation.deliver(edit self, id: MessageId) {
-  message = @network.message(id)
+  message = copy @network.message(id)
   if @outages.is_down(message.to) {
     @network.lose(id)
     return @note(wording.finding_office_down(message))
@@ -114,7 +103,6 @@ fn Simulation.deliver(edit self, id: MessageId) {
     return @crash(message.to, downtime, :before_reading(message.application(), message.kind()))
   }
 
-  @wake(message.to)
   verdict = @verdict_on(message)
   outcome = @network.deliver(id, verdict)
   if outcome.has_learned { @note(wording.learning(message)) }
@@ -129,8 +117,7 @@ fn Simulation.deliver(edit self, id: MessageId) {
 }
 
 fn Simulation.crash(edit self, office: Str, downtime: Downtime, point: CrashPoint) {
-  @wake(office)
-  @backlogs.swap_remove(office)
+  @backlogs.abandon(office)
   @outages.begin(office, @agenda.now, downtime)
   if downtime is :ticks(ticks) { @agenda.add(ticks, :restart(office), :opening) }
 
@@ -139,51 +126,11 @@ fn Simulation.crash(edit self, office: Str, downtime: Downtime, point: CrashPoin
   @note(wording.crashing(office, point, left))
 }
 
-// The office can't tell which of its requests got out before the crash, so it repeats them all.
 fn Simulation.restart(edit self, office: Str) {
   if not @outages.end_if_due(office, @agenda.now) { return }
   @note(wording.restarting(office))
-  turns = @network.offices[office].outbox.size()
-  now = @agenda.now
-  @backlogs[office] = Backlog { beat: @agenda.start_beat(), turns, next_turn: now, wakes_at: now }
-  @set_alarm(office, now)
+  @backlogs.begin(office, @network, edit @agenda)
   for errand in @at_door.swap_remove(office) else [] { @run_errand(errand) }
-}
-
-// Repeats one request a tick, since a whole backlog at once keeps crash-prone offices knocking each
-// other over.
-fn Simulation.work_off(edit self, office: Str) {
-  @wake(office)
-  for turns in reverse 0..@backlogs[office].turns {
-    request = @network.take_turn(office) else continue
-    @repeat(office, request, first_wait)
-    if @endless.has(request) { @network.mute_last(office) }
-    @backlogs[office].turns = turns
-    @backlogs[office].next_turn += 1
-    muted_turns = min(turns, @network.offices[office].outbox.muted_at_front())
-    return @set_alarm(office, @agenda.now + 1 + muted_turns)
-  }
-
-  @backlogs.swap_remove(office)
-}
-
-// Catches up on the office's turns that were slept through, and stays awake for the next. This has
-// to come before anything that may add to its outbox, answer a request there, or crash it.
-fn Simulation.wake(edit self, office: Str) {
-  edit backlog = @backlogs.get(office) else return
-  next_turn = @agenda.next_tick_of(backlog.beat)
-  passed = next_turn - backlog.next_turn
-  if passed > 0 { @network.pass_muted_turns(office, passed) }
-  backlog.turns -= passed
-  backlog.next_turn = next_turn
-  if backlog.wakes_at > next_turn { @set_alarm(office, next_turn) }
-}
-
-fn Simulation.set_alarm(edit self, office: Str, tick: Tick) {
-  edit backlog = @backlogs[office]
-  backlog.wakes_at = tick
-  alarm = Alarm { office, crash_count: @outages.crash_count(office) }
-  @agenda.add_on_beat(backlog.beat, tick, :alarm(alarm))
 }
 
 // A scripted refusal is used up only if the office has something to decide.
@@ -202,13 +149,11 @@ fn Simulation.send_all(edit self, ids: [MessageId]) {
 
 fn Simulation.repeat(edit self, office: Str, request: Request, wait: Tick) {
   for id in @network.repeat(office, request) {
-    message = @network.message(id)
+    message = copy @network.message(id)
     if @outages.is_down_for_good(message.to) {
       // The office can't know that, and would go on for ever. The simulation has to end.
       @network.lose(id)
-      if @endless.has(request) { continue }
-      @endless.add(request)
-      @note(wording.sending_for_ever(message))
+      if @backlogs.hide(request) { @note(wording.sending_for_ever(message)) }
     } else {
       @send(id, wait, is_repeat: true)
     }
@@ -217,7 +162,7 @@ fn Simulation.repeat(edit self, office: Str, request: Request, wait: Tick) {
 
 // If the message is an offer or a notice, its sender waits `wait` ticks for the answer.
 fn Simulation.send(edit self, id: MessageId, wait: Tick, is_repeat: Bool) {
-  message = @network.message(id)
+  message = copy @network.message(id)
   if message.request() is some(request) {
     @note(wording.sending(message, is_repeat))
     @set_timer(message.from, request, wait)

@@ -2,6 +2,7 @@
 // subject, in offers, crashes, closures, resumes, withdrawals, notices and faults.
 import random
 import ./closures { draw_closure }
+import ./jobs { Booking }
 import ./plays { play, play_town }
 import ./script { parse }
 
@@ -28,8 +29,8 @@ test "the work of a run is in proportion to its trace" (seed: u32) {
   expect jobs <= 2 * lines
 }
 
-// Plays every turn of every backlog, each as a job that adds the next. It has no beats, no muting
-// and no entry in `backlogs`, so nothing sleeps.
+// Plays every turn of every backlog, each as a job that adds the next. It starts no beat and
+// begins nothing in `backlogs`, so nothing is skipped. Its bookings are numbered by crash.
 fn play_every_turn(script: Script, seed: Int) -> Text {
   var simulation = Simulation(script, seed), turns_left = Map<Text, Int>()
   while simulation.agenda.next() is some(job) {
@@ -38,12 +39,12 @@ fn play_every_turn(script: Script, seed: Int) -> Text {
         simulation.note(wording.restarting(office))
         turns_left[office] = simulation.network.offices[office].outbox.size()
         crash_count = simulation.outages.crash_count(office)
-        simulation.agenda.add(0, :alarm(Alarm { office, crash_count }))
+        simulation.agenda.add(0, :turn(Booking { office, number: crash_count }))
         for errand in simulation.at_door.swap_remove(office) else [] {
           simulation.run_errand(errand)
         }
       }
-      :alarm(Alarm { office, crash_count }) => while crash_count
+      :turn(Booking { office, number: crash_count }) => while crash_count
             == simulation.outages.crash_count(office)
           and turns_left[office] > 0 {
         turns_left[office] -= 1
@@ -60,7 +61,7 @@ fn play_every_turn(script: Script, seed: Int) -> Text {
     + summary.write(script, simulation.network, simulation.outages, simulation.faults)
 }
 
-test "sleeping through turns changes nothing that's printed" (seed: u32) {
+test "skipping hidden turns changes nothing that's printed" (seed: u32) {
   var rng = random.new(seed)
   text = draw_closure(edit rng, each(15, 60))
   expect play(text, seed) == play_every_turn(parse(text), seed)
