@@ -10,17 +10,20 @@
 // sends it to the back. Playing those turns would cost the hidden requests times the restarts, so
 // they're *skipped*, which changes nothing that's printed:
 //
+// - Each office has a *forecast* of which of its coming turns are hidden. A request gets into it
+//   when its turn comes and it's found to be hidden. The offices themselves know nothing of this.
 // - Only the next turn that may not be hidden is *booked* on the agenda. The backlog's beat puts it
 //   just where it would have come, had every turn before it been played.
 // - Meanwhile the outbox falls behind the clock. Before any job that may change the office, the
 //   backlog *catches up*, by sending all the requests that it has skipped to the back at once.
-// - That job may answer a hidden request, as a late answer from the closed office does. Such a
-//   request is dropped and takes no tick, so the turns after it come sooner. Catching up therefore
-//   books the very next turn, which looks ahead again.
+// - That job may answer a hidden request, as a late answer from the closed office does. Its turn
+//   will then drop it, and take no tick. So the forecast *doubts* any request that a message could
+//   answer, and after catching up, the backlog books the very next turn and looks ahead from there.
 import ./agenda { Agenda, Beat, Tick }
+import ./forecast { Forecast }
 import ./jobs { Booking, Job }
 import ./network { Network }
-import ./office { Request }
+import ./office { Message, NoticeId, Office, Request, offer_id }
 import ./slip { OfficeName }
 
 data Backlog {
@@ -33,7 +36,8 @@ data Backlog {
 
 pub type Backlogs {
   under_way: Map<OfficeName, Backlog> = Map(),
-  hidden: Set<Request> = Set(),  // with those that have since been answered
+  hidden: Set<Request> = Set(),                  // with those that have since been answered
+  forecasts: Map<OfficeName, Forecast> = Map(),  // which last from one backlog to the next
   bookings_made: Int = 0,
 }
 
@@ -61,9 +65,12 @@ pub fn Backlogs.abandon(edit self, office: Str) { @under_way.swap_remove(office)
 pub fn Backlogs.prepare_for(edit self, job: Job, edit network: Network, edit agenda: Agenda<Job>) {
   if @hidden.is_empty() { return }
   office = office_changed_by(job, network) else return
-  if not @under_way.has(office) { return }
-  next_turn = @catch_up(office, edit network, agenda)
-  if @under_way[office].booked_for > next_turn { @book(office, next_turn, edit agenda) }
+  if @under_way.has(office) {
+    next_turn = @catch_up(office, edit network, agenda)
+    if @under_way[office].booked_for > next_turn { @book(office, next_turn, edit agenda) }
+  }
+
+  if job is :arrival(id) { @doubt(network.offices[office], network.message(id)) }
 }
 
 // The office whose outbox the job may change, or whose backlog it may end.
@@ -85,10 +92,32 @@ fn office_changed_by(job: Job, network: Network) -> OfficeName? {
 fn Backlogs.catch_up(edit self, office: Str, edit network: Network, agenda: Agenda<Job>) -> Tick {
   edit backlog = @under_way[office]
   skipped = agenda.next_tick_of(backlog.beat) - backlog.next_turn
-  if skipped > 0 { network.pass_muted_turns(office, skipped) }
+  if skipped > 0 { skip(edit @forecasts[office], edit network, office, skipped) }
   backlog.turns_left -= skipped
   backlog.next_turn += skipped
   backlog.next_turn
+}
+
+fn skip(edit forecast: Forecast, edit network: Network, office: Str, count: Size) {
+  forecast.skip(count, network.offices[office].outbox.size())
+  network.skip_turns(office, count)
+}
+
+// A request that the forecast has as hidden has been skipped, so the outbox can find it.
+fn Backlogs.doubt(edit self, recipient: Office, message: Message) {
+  edit forecast = @forecasts.get(recipient.name) else return
+  request = request_at_stake(recipient, message) else return
+  if recipient.outbox.position(request) is some(position) { forecast.doubt(position) }
+}
+
+// The one request of the recipient's that the message could answer. An offer answers the offer of
+// an earlier copy, since it shows that the slip has moved on.
+fn request_at_stake(recipient: Office, message: Message) -> Request? {
+  match message.body {
+    :offer(_) | :answer(_, _) => :offer(offer_id(try recipient.copies.get(message.application())))
+    :receipt(application) => :notice(NoticeId { application, to: message.from })
+    :notice(_) => none
+  }
 }
 
 // Has the turn that was booked, and books the next. Returns the request that's to be repeated now,
@@ -103,19 +132,30 @@ pub fn Backlogs.take_turn(
   if @under_way.get(office)?.booking != booking.number { return none }
   now = @catch_up(office, edit network, agenda)
   edit backlog = @under_way[office]
+  edit forecast = @forecasts.get_or_insert(office, Forecast())
   while backlog.turns_left > 0 {
     backlog.turns_left -= 1
-    request = network.take_turn(office) else continue
-    is_hidden = @hidden.has(request)
-    if is_hidden { network.mute_last(office) }
+    var to_repeat: Request? = none
+    if is_front_hidden(network.offices[office], @hidden) {
+      forecast.hide_front()
+      skip(edit forecast, edit network, office, 1)
+    } else {
+      forecast.play_front()
+      to_repeat = network.take_turn(office) else continue
+    }
+
     backlog.next_turn = now + 1
-    to_skip = min(backlog.turns_left, network.offices[office].outbox.muted_at_front())
-    @book(office, now + 1 + to_skip, edit agenda)
-    return if is_hidden { none } else { request }
+    @book(office, now + 1 + min(backlog.turns_left, forecast.hidden_ahead()), edit agenda)
+    return to_repeat
   }
 
   @under_way.swap_remove(office)
   none
+}
+
+fn is_front_hidden(office: Office, hidden: Set<Request>) -> Bool {
+  request = office.outbox.first()
+  hidden.has(request) and not office.is_answered(request)
 }
 
 // This replaces any earlier booking, which stays on the agenda but no longer counts.

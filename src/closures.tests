@@ -127,7 +127,7 @@ test "an office that's silent for good isn't passed over, even if it meant to re
     """)
 }
 
-test "an endless offer is mentioned once, however often its sender restarts" {
+test "an offer to a closed office is mentioned once, however often its sender restarts" {
   output = play_town([
     "crash registry at 0 down forever",
     "crash desk at 10 down 5",
@@ -136,7 +136,7 @@ test "an endless offer is mentioned once, however often its sender restarts" {
   expect output.count("keeps offering") == 1
 }
 
-test "each endless notice is mentioned once, however often its sender restarts" {
+test "each notice to a closed office is mentioned once, though its sender restarts" {
   output = play_town([
     "crash annex at 0 down forever",
     "crash gazette at 0 down forever",

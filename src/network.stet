@@ -282,10 +282,9 @@ pub fn Network.repeat(edit self, office: Str, request: Request) -> List<MessageI
 }
 
 pub fn Network.take_turn(edit self, office: Str) -> Request? { @offices[office].take_turn() }
-pub fn Network.mute_last(edit self, office: Str) { @offices[office].mute_last() }
 
-pub fn Network.pass_muted_turns(edit self, office: Str, count: Size) {
-  @offices[office].pass_muted_turns(count)
+pub fn Network.skip_turns(edit self, office: Str, count: Size) {
+  @offices[office].skip_turns(count)
 }
 
 pub fn Network.lose(edit self, id: MessageId) { _ = @mail.remove(id) }

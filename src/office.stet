@@ -63,8 +63,7 @@ pub type Office {
   pub readonly copies: Map<ApplicationName, Slip> = Map(),
   // These are never forgotten, since a repeat of an offer can arrive at any later time.
   pub readonly answers: Map<OfferId, Verdict> = Map(),
-  // The requests to go through after a restart. One that's been answered is dropped on its turn,
-  // so whatever answers a request has to unmute it.
+  // The requests to go through after a restart. One that's been answered is dropped on its turn.
   pub readonly outbox: Outbox = Outbox(),
   // For each application that was handed in here, the offices that its steps list.
   pub readonly taken_in: Map<ApplicationName, List<OfficeName>> = Map(),
@@ -143,7 +142,6 @@ fn Office.onward_offers(self, slip: Slip) -> List<Message> {
 fn Office.keep(edit self, slip: Slip) -> List<Message> {
   proved require slip.holder == @name
 
-  if @copies.get(slip.application) is some(earlier) { @outbox.unmute(:offer(offer_id(earlier))) }
   @copies[slip.application] = slip
   if slip.status() is :traveling(_) { @outbox.push_back(:offer(offer_id(slip))) }
   @onward_offers(slip)
@@ -217,7 +215,6 @@ fn Office.receive_answer(edit self, id: OfferId, verdict: Verdict) -> Reaction {
   slip = @unanswered(id) else return Reaction { event: :ignored_answer }
   if verdict is :accepted {
     @copies.swap_remove(id.application)
-    @outbox.unmute(:offer(id))
     return Reaction { event: :dropped_copy }
   }
 
@@ -236,8 +233,14 @@ fn Office.receive_notice(self, application: Str, sender: Str) -> Reaction {
 }
 
 fn Office.receive_receipt(edit self, id: NoticeId) -> Reaction {
-  @outbox.unmute(:notice(id))
   Reaction { event: if @notices.swap_remove(id) { :heard_receipt } else { :ignored_receipt } }
+}
+
+pub fn Office.is_answered(self, request: Request) -> Bool {
+  match request {
+    :offer(id) => @unanswered(id) is none
+    :notice(id) => not @notices.has(id)
+  }
 }
 
 // Gives the request at the front of the outbox its turn. If it's still unanswered, it's returned,
@@ -248,26 +251,14 @@ pub fn Office.take_turn(edit self) -> Request? {
   claim if result is some(kept) { kept == waiting[0] }
 
   request = @outbox.first()
-  is_answered = match request {
-    :offer(id) => @unanswered(id) is none
-    :notice(id) => not @notices.has(id)
-  }
-
   @outbox.pop_front()
-  if is_answered { return none }
+  if @is_answered(request) { return none }
   @outbox.push_back(request)
   request
 }
 
-// Lets the request that has just had its turn be passed over, until it's answered.
-pub fn Office.mute_last(edit self) { @outbox.mute_last() }
-
-// Has the same effect as `count` turns, since a muted request is unanswered.
-pub fn Office.pass_muted_turns(edit self, count: Size) {
-  require count <= @outbox.muted_at_front()
-
-  @outbox.rotate(count)
-}
+// Has the same effect as `count` turns, if none of those requests has been answered.
+pub fn Office.skip_turns(edit self, count: Size) { @outbox.rotate(count) }
 
 // All that an office does about silence is to send the same request to the same office.
 pub fn Office.repeat(self, request: Request) -> List<Message> {

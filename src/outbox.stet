@@ -1,19 +1,18 @@
 // The requests that an office goes through after a restart, in the order of their turns.
 //
-// The simulation mutes the requests whose turns would show nothing, which never changes what's in
-// the queue or its order. Those are kept in a balanced tree (a treap), so that any number of them
-// can go to the back at once, and one that's answered late can still be found.
+// It's a queue that can also send any number of requests to the back at once. For that it keeps
+// them in a balanced tree (a treap), whose links let it find one again without a search.
 import splitmix
 import ./office { Request }
 
 // Requests are numbered as they enter the tree.
 type Id = Size
 
-data Entry { id: Id, request: Request, is_muted: Bool = false }
+data Entry { id: Id, request: Request }
 
 type Tree = empty | node(Node)
 
-type Node { before: Tree, entry: Entry, after: Tree, size: Size, muted_at_front: Size }
+type Node { before: Tree, entry: Entry, after: Tree, size: Size }
   claim @size == @before.size() + 1 + @after.size()
 
 // An entry's parent in the tree, and how many places after it the entry is. The root's is stale.
@@ -21,9 +20,9 @@ data Link { parent: Id, offset: Int }
 
 pub type Outbox {
   tree: Tree = :empty,
-  tail: Deque<Request> = Deque(),  // comes after the tree, and is all there is until one is muted
+  tail: Deque<Request> = Deque(),  // comes after the tree, and is all there is until a rotation
   links: List<Link> = [],          // by id
-  muted: Map<Request, Id> = Map(),
+  ids: Map<Request, Id> = Map(),   // of those in the tree
 }
 
 pub spec fn Outbox.items(self) -> [Request] { @tree.items() + @tail.items() }
@@ -43,9 +42,6 @@ pub fn Outbox.first(self) -> Request {
   if @tree is :empty { @tail[0] } else { @tree.entry_at(0).request }
 }
 
-// How many requests come before the first that isn't muted.
-pub fn Outbox.muted_at_front(self) -> Size { @tree.muted_at_front() }
-
 pub fn Outbox.push_back(edit self, take request: Request) {
   claim @items() == (old self).items() + [request]
 
@@ -59,7 +55,7 @@ pub fn Outbox.pop_front(edit self) {
   if @tree is :empty {
     @tail.pop_front()
   } else {
-    @muted.swap_remove(@first())
+    @ids.swap_remove(@first())
     @tree = split(replace(edit @tree, :empty), 1, edit @links).1
   }
 }
@@ -74,38 +70,11 @@ pub fn Outbox.rotate(edit self, count: Size) {
   @tree = join(rest, front, edit @links)
 }
 
-pub fn Outbox.mute_last(edit self) {
-  claim @items() == (old self).items()
-
-  @move_tail_to_tree()
-  last = @size() - 1
-  entry = @tree.entry_at(last)
-  @muted[entry.request] = entry.id
-  @tree = with_muting(replace(edit @tree, :empty), last, true, edit @links)
-}
-
-// Does nothing unless the request is muted.
-pub fn Outbox.unmute(edit self, request: Request) {
-  claim @items() == (old self).items()
-
-  id = @muted.swap_remove(request) else return
-  at = @position(id)
-  @tree = with_muting(replace(edit @tree, :empty), at, false, edit @links)
-}
-
-fn Outbox.move_tail_to_tree(edit self) {
-  claim @tree.items() == (old self).items() and @tail.is_empty()
-
-  while @tail.pop_front() is some(request) {
-    entry = Entry { id: @links.size, request }
-    @links.push(Link { parent: entry.id, offset: 0 })
-    last = branch(:empty, entry, :empty, edit @links)
-    @tree = join(replace(edit @tree, :empty), last, edit @links)
-  }
-}
-
-fn Outbox.position(self, id: Id) -> Int {
-  :node(root) = @tree else panic("a muted request is in the tree")
+// How many requests come before this one. Returns none unless it has been in the outbox since the
+// last rotation.
+pub fn Outbox.position(self, request: Request) -> Size? {
+  id = try @ids.get(request)
+  :node(root) = @tree else panic("a request with an id is in the tree")
   var position: Int = root.before.size(), ancestor = id
   for _ in 0..root.size {
     if ancestor == root.entry.id { return position }
@@ -114,6 +83,18 @@ fn Outbox.position(self, id: Id) -> Int {
   }
 
   panic("the links lead to the root")
+}
+
+fn Outbox.move_tail_to_tree(edit self) {
+  claim @tree.items() == (old self).items() and @tail.is_empty()
+
+  while @tail.pop_front() is some(request) {
+    entry = Entry { id: @links.size, request }
+    @ids[entry.request] = entry.id
+    @links.push(Link { parent: entry.id, offset: 0 })
+    last = branch(:empty, entry, :empty, edit @links)
+    @tree = join(replace(edit @tree, :empty), last, edit @links)
+  }
 }
 
 spec fn Tree.items(self) -> [Request] {
@@ -125,10 +106,6 @@ spec fn Tree.items(self) -> [Request] {
 
 fn Tree.size(self) -> Size {
   if self is :node(node) { node.size } else { 0 }
-}
-
-fn Tree.muted_at_front(self) -> Size {
-  if self is :node(node) { node.muted_at_front } else { 0 }
 }
 
 fn Tree.entry_at(self, at: Int) -> read Entry {
@@ -155,13 +132,8 @@ fn branch(take before: Tree, take entry: Entry, take after: Tree, edit links: Li
     links[child.entry.id] = Link { parent: entry.id, offset: 1 + child.before.size() }
   }
 
-  var muted_at_front = before.muted_at_front()
-  if muted_at_front == before.size() and entry.is_muted {
-    muted_at_front += 1 + after.muted_at_front()
-  }
-
   size = before.size() + 1 + after.size()
-  :node(Node { before, entry, after, size, muted_at_front })
+  :node(Node { before, entry, after, size })
 }
 
 fn join(take front: Tree, take back: Tree, edit links: List<Link>) -> Tree {
@@ -191,19 +163,5 @@ fn split(take tree: Tree, count: Int, edit links: List<Link>) -> (Tree, Tree) {
   } else {
     (rest, back) = split(after, count - middle - 1, edit links)
     (branch(before, entry, rest, edit links), back)
-  }
-}
-
-fn with_muting(take tree: Tree, at: Int, is_muted: Bool, edit links: List<Link>) -> Tree {
-  claim result.items() == (old tree).items()
-
-  :node(Node { before, entry, after, .. }) = take tree else panic("the outbox has no such request")
-  middle = before.size()
-  if at < middle {
-    branch(with_muting(before, at, is_muted, edit links), entry, after, edit links)
-  } else if at > middle {
-    branch(before, entry, with_muting(after, at - middle - 1, is_muted, edit links), edit links)
-  } else {
-    branch(before, Entry { ..entry, is_muted }, after, edit links)
   }
 }

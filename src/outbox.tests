@@ -4,37 +4,31 @@ import ./office { OfferId }
 fn offer(serial: Int) -> Request { :offer(OfferId { application: "bakery", serial }) }
 
 test "an outbox agrees with a plain list" (seed: u32) {
-  var rng = random.new(seed), outbox = Outbox(), model = List<(Request, Bool)>()
+  var rng = random.new(seed), outbox = Outbox(), model = List<Request>()
+  var last_rotation = 0  // only the offers with lower serials have been through one
   for serial in 0..300 {
-    match rng.below(8) {
+    match rng.below(6) {
       0 | 1 | 2 => {
         outbox.push_back(offer(serial))
-        model.push((offer(serial), false))
+        model.push(offer(serial))
       }
       3 => if not model.is_empty() {
         outbox.pop_front()
         model.remove(0)
       }
-      4 | 5 => {
+      else => {
         count = rng.below(model.size + 1)
         outbox.rotate(count)
         model = model[count..] + model[..count]
+        last_rotation = serial
       }
-      else => if rng.chance(0.5) {
-        request = offer(rng.below(serial + 1))
-        outbox.unmute(request)
-        model = model.map(((other, is_muted)) => (copy other, is_muted and other != request))
-      }
-    }
-
-    if not model.is_empty() and rng.chance(0.7) {
-      outbox.mute_last()
-      model[model.size - 1].1 = true
     }
 
     expect outbox.size() == model.size
-    expect outbox.muted_at_front() == (model.find_where(entry => not entry.1) else model.size)
-    if model.first() is some((request, _)) { expect outbox.first() == request }
+    if model.first() is some(request) { expect outbox.first() == request }
+    sought = rng.below(serial + 1)
+    expect outbox.position(offer(sought))
+      == if sought < last_rotation { model.find(offer(sought)) } else { none }
   }
 }
 
