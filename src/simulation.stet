@@ -149,11 +149,13 @@ fn Simulation.send_all(edit self, ids: [MessageId]) {
 
 fn Simulation.repeat(edit self, office: Str, request: Request, wait: Tick) {
   for id in @network.repeat(office, request) {
-    message = copy @network.message(id)
-    if @outages.is_down_for_good(message.to) {
+    if @outages.is_down_for_good(@network.message(id).to) {
       // The office can't know that, and would go on for ever. The simulation has to end.
+      if @backlogs.hide(request) {
+        @trace.add(@agenda.now, wording.sending_for_ever(@network.message(id)))
+      }
+
       @network.lose(id)
-      if @backlogs.hide(request) { @note(wording.sending_for_ever(message)) }
     } else {
       @send(id, wait, is_repeat: true)
     }

@@ -3,6 +3,7 @@ import unicode
 import ./agenda { Tick }
 
 const tick_width = 4
+const gap = "  "
 
 // One line of the trace. A column that's none is left blank.
 pub data Entry { application: Str? = none, office: Str? = none, text: Text }
@@ -17,8 +18,18 @@ fn widest(names: [Text]) -> Int { names.map(name => unicode.display_width(name))
 
 pub fn Trace.add(edit self, tick: Tick, entry: Entry) {
   @unprinted.add("{tick}".pad_start(tick_width))
-  @unprinted.add("  {unicode.pad_end(entry.application else "", @application_width)}")
-  @unprinted.add("  {unicode.pad_end(entry.office else "", @office_width)}  {entry.text}\n")
+  @unprinted.add(gap)
+  @add_column(entry.application, @application_width)
+  @add_column(entry.office, @office_width)
+  @unprinted.add(entry.text)
+  @unprinted.push('\n')
+}
+
+fn Trace.add_column(edit self, name: Str?, width: Int) {
+  shown = name else ""
+  @unprinted.add(shown)
+  for _ in unicode.display_width(shown)..width { @unprinted.push(' ') }
+  @unprinted.add(gap)
 }
 
 // Passes on the lines that have been added since the last call.
