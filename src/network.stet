@@ -248,6 +248,12 @@ pub fn Network.resume(edit self, application: Str, office: Str, named: OfficeNam
   claim if result is none { identical(self, old self) }
 
   reaction = try @offices[office].resume(application, named)
+
+  // The new offer carries the news only if its office knows, and so only if it's true.
+  prove every offer in reaction.messages {
+    if offer.has_news { @withdrawn_at.has(offer.application()) }
+  }
+
   observe(edit @journeys, reaction.event)
   Outcome { event: reaction.event, sent: @mail.post_all(reaction.messages) }
 }

@@ -251,8 +251,9 @@ pub fn Office.take_turn(edit self) -> Request? {
   claim if result is some(kept) { kept == waiting[0] }
 
   request = @outbox.first()
+  is_answered = @is_answered(request)
   @outbox.pop_front()
-  if @is_answered(request) { return none }
+  if is_answered { return none }
   @outbox.push_back(request)
   request
 }
