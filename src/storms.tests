@@ -3,6 +3,7 @@ import random
 import ./audit { audit, audit_withdrawal_remarks }
 import ./coordinator { Application, Closings, Refusal, Resume, Step }
 import ./plays { play }
+import ./reader { read_printout }
 import ./repeats
 import ./timekeeper
 
@@ -127,8 +128,9 @@ fn draw_withdrawals(edit rng: random.Rng) -> Text {
 // Returns the output, once its timing and its remarks on withdrawals have been checked.
 fn play_and_judge(lines: Str, seed: Int) -> Text {
   output = play("offices {offices.join(" ")}\n{lines}", seed)
-  timekeeper.check(output)
-  repeats.check(output)
+  printout = read_printout(output, offices)
+  timekeeper.check(printout)
+  repeats.check(printout)
   audit_withdrawal_remarks(lines, output)
   output
 }

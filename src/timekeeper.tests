@@ -1,4 +1,5 @@
 // Follows a trace line by line, and expects it to keep NOTES.md's rules about outages.
+import ./reader { Line, Printout }
 
 const for_good = Int.max_value()
 
@@ -6,39 +7,35 @@ type Timekeeper {
   ends: Map<Text, Int> = Map(),            // the tick on which each office that's down is due back
   at_door: Map<Text, List<Text>> = Map(),  // the applications that people wait with, by office
   coming_in: Deque<Text> = Deque(),        // those that waited for the restart that's just happened
-  last_in: Text = "",
+  last_in: Text? = none,
 }
 
-pub fn check(output: Str) {
+pub fn check(printout: Printout) {
   var seen = Timekeeper {}
-  for line in output.cut_text("\n\n").0.lines() {
-    words = line.words().list()
-    seen.watch_outages(number(words[0]), words[1..])
-    seen.watch_doors(words[1..])
+  for line in printout.lines {
+    seen.watch_outages(line)
+    seen.watch_doors(line)
   }
 
   expect seen.ends.all((_, end) => end == for_good)
   expect seen.coming_in.is_empty()
-  expect seen.at_door.all((office, _) => output.contains("The office {office} is down for good."))
-}
-
-pub fn number(word: Str) -> Int {
-  word.replace(",", "").to_int() else panic("expected a number")
+  expect seen.at_door.all((office, _) => printout.calls_closed(office))
 }
 
 // An office is down from its crash up to the tick of its restart, and is up for all of that tick.
-fn Timekeeper.watch_outages(edit self, now: Int, words: [Str]) {
-  match words {
-    [office, "!!", "crashes,", ..] | [_, office, "!!", "crashes", ..] => {
+fn Timekeeper.watch_outages(edit self, line: Line) {
+  now = line.tick
+  match line.event {
+    :crashes(ticks) => {
+      office = line.actor()
       expect not @ends.has(office) or @is_down(office, now)
-      end = if words.last() == "good" { for_good } else { now + number(words[words.size - 2]) }
+      end = ticks.map(count => now + count) else for_good
       if @ends.get(office) is some(earlier) { expect end >= earlier }
       @ends[office] = end
     }
-    [office, "restarts"] => expect @ends.swap_remove(office) == now
-    [_, office, "is", "down,", ..] => expect @is_down(office, now)
-    [_, "!!", _, _, _, _, _, "from", _, "to", office, "finds", ..] => expect @is_down(office, now)
-    [_, "!!", _, _, "from", _, "to", office, "finds", ..] => expect @is_down(office, now)
+    :restarts => expect @ends.swap_remove(line.actor()) == now
+    :waits_at_door => expect @is_down(line.actor(), now)
+    :finds_down(office) => expect @is_down(office, now)
     else => {}
   }
 }
@@ -48,23 +45,24 @@ fn Timekeeper.is_down(self, office: Str, now: Int) -> Bool {
 }
 
 // Those who wait are served in the order they came, as the first thing that follows a restart.
-fn Timekeeper.watch_doors(edit self, words: [Str]) {
+fn Timekeeper.watch_doors(edit self, line: Line) {
   if @coming_in.first() is some(next) {
-    if words is [_, _, "takes" | "is", "in" | "told", ..]
-        | [_, _, "can't", ..]
-        | [_, "(a", "person", ..] {
-      expect words[0] == next
-      @last_in = words[0]
-      @coming_in.pop_front()
+    if line.event is :takes_in_application
+        | :takes_in_withdrawal
+        | :is_told_to_try(_)
+        | :cannot_send(_)
+        | :finds_nothing {
+      expect line.subject() == next
+      @last_in = @coming_in.pop_front()
     } else {
-      expect words[0] == @last_in
-        and words is [_, _, "saves" | "offers" | "sends", ..] | [_, "!!", ..]
+      expect @last_in == line.subject()
+        and line.event is :saves(_, _) | :offers(_, _, _) | :sends_notice(_) | :mishap_in_transit
     }
   }
 
-  match words {
-    [application, office, "is", "down,", ..] => @at_door.get_or_insert(office, []).push(application)
-    [office, "restarts"] => @coming_in = Deque.of(@at_door.swap_remove(office) else [])
+  match line.event {
+    :waits_at_door => @at_door.get_or_insert(line.actor(), []).push(line.subject())
+    :restarts => @coming_in = Deque.of(@at_door.swap_remove(line.actor()) else [])
     else => {}
   }
 }
