@@ -1,16 +1,25 @@
 // Follows a trace line by line, and expects it to keep the spec's rules.
 import ./coordinator { Application, Step }
+import ./reader { Line, Printout }
+
+// A step or an undo at one office. As in the coordinator, an undo's name is its step's after "un".
+data Work { action: Text, office: Text }
+
+fn undo_of(done: Work) -> Work { Work { action: "un{done.action}", office: done.office } }
+
+// An office's answer to the offer of one slip.
+data Answer { office: Text, serial: Int }
 
 // What the trace has said of one application so far.
 type Audit {
   steps: List<Step>,
   holder: Text? = none,  // the office that saved the slip last
-  work: Text = "",       // as the summary lists it
+  work: List<Work> = [],
   done: Set<Text> = Set(),
-  standing: List<Text> = [],    // "STEP by OFFICE", for each that's done and not undone
-  refusals: Set<Text> = Set(),  // "ACTION by OFFICE", unless a person has said to ask again
-  accepted: Set<Text> = Set(),  // "OFFICE SERIAL,"
-  refused: Set<Text> = Set(),   // "OFFICE SERIAL"
+  standing: List<Work> = [],        // the steps that are done and not undone
+  refused_work: Set<Work> = Set(),  // unless a person has said to ask again
+  acceptances: Set<Answer> = Set(),
+  refusals: Set<Answer> = Set(),
   is_unwinding: Bool = false,
   can_go_back: Bool = true,
   knowing: List<Text> = [],  // the offices that know of a withdrawal, in the order they learned
@@ -19,103 +28,91 @@ type Audit {
   is_withdrawn: Bool = false,  // whether a holder that knew has had to turn the slip back
 }
 
-// `summary` is the application's part of the summary, without its name.
-pub fn audit(output: Str, offices: [Text], application: Application, steps: [Step], summary: Str) {
+pub fn audit(printout: Printout, offices: [Text], application: Application, steps: [Step]) {
   var seen = Audit { steps }
-  for line in output.lines() {
-    words = line.words().list()
-    if words.get(1) == application.name { seen.read(words[2..]) }
+  for line in printout.lines {
+    if line.application == application.name and line.office is not none { seen.read(line) }
   }
 
-  (ending, work) = summary.cut('\n')
-  expect work == seen.work
-  gone = offices_down_at_end(output)
+  (ending, work) = printout.summaries[application.name].cut('\n')
+  expect work == seen.work.map(piece => "  {piece.action} by {piece.office}\n").join("")
+  gone = offices_down_at_end(printout)
   seen.check_ending(ending, application.desk, gone)
   seen.check_news(offices, application.desk, gone)
-  expect output.contains("The withdrawal of {application.name} came too late.")
+  expect printout.remarks.has("The withdrawal of {application.name} came too late.")
     == (not seen.knowing.is_empty() and (ending == "completed" or not seen.can_go_back))
 }
 
 // The remarks on withdrawals come first. After any late ones, they name each application that the
 // script withdraws and whose withdrawal the trace doesn't take in, in the order of submit lines.
-pub fn audit_withdrawal_remarks(script: Str, output: Str) {
+pub fn audit_withdrawal_remarks(script: Str, printout: Printout) {
   commands = script.lines().map(line => line.words().list())
-  events = output.lines().map(line => line.words().list())
   var expected = List<Text>()
   for command in commands {
     ["submit", name, ..] = command[..] else continue
     has_tried = commands.any(words => words[..] is ["withdraw", who, ..] and who == name)
-    was_taken_in = events.any(
-      words => words[..] is [_, who, _, "takes", "in", "the", "withdrawal"] and who == name
-    )
+    was_taken_in =
+      printout.lines.any(line => line.event is :takes_in_withdrawal and line.subject() == name)
     if has_tried and not was_taken_in {
       expected.push("The withdrawal of {name} was never taken in.")
     }
   }
 
-  remarks = output.lines().filter(line => line.starts_with("The ")).map(line => "{line}")
+  remarks = printout.remarks
   late = remarks.count(remark => remark.ends_with("came too late."))
   expect remarks.filter(remark => remark.ends_with("never taken in.")) == expected
   expect remarks[late..late + expected.size] == expected
 }
 
 // Also expects that no office does anything while it's down.
-fn offices_down_at_end(output: Str) -> Set<Text> {
+fn offices_down_at_end(printout: Printout) -> Set<Text> {
   var down = Set<Text>()
-  for line in output.lines() {
-    match line.words().list()[..] {
-      [_, office, "!!", "crashes,", ..] | [_, _, office, "!!", "crashes", ..] => down.add(office)
-      [_, office, "restarts"] => down.swap_remove(office)
-      [_, _, _, "is", "down,", ..] => {}
-      [_, _, office, _, ..] if line.trim_start()[0].is_digit() => expect not down.has(office)
-      else => {}
+  for line in printout.lines {
+    office = line.office else continue
+    match line.event {
+      :crashes(_) => down.add(office)
+      :restarts => down.swap_remove(office)
+      :waits_at_door => {}
+      else => expect not down.has(office)
     }
   }
 
-  expect down.all(office => output.contains("The office {office} is down for good."))
+  expect down.all(office => printout.calls_closed(office))
   down
 }
 
-fn Audit.read(edit self, words: [Str]) {
-  match words {
-    [office, "saves", "slip", _, contents, ..] => {
+fn Audit.read(edit self, line: Line) {
+  office = line.actor()
+  match line.event {
+    :saves(_, heading) => {
       @holder = office
-      @is_offering_step = contents == "[to"
+      @is_offering_step = heading is :to_step
     }
-    [office, "takes", "in", "the", "withdrawal"] => {
+    :takes_in_withdrawal => {
       expect @holder is not none and @knowing.is_empty()
       @knowing.push(office)
     }
-    [office, "learns", "of", "the", "withdrawal", "from", sender] => {
-      expect @knows(sender) and not @knows(office)
+    :learns(from) => {
+      expect @knows(from) and not @knows(office)
       @knowing.push(office)
     }
-    [_, "sends", "a", "notice", "to", office] => @notified.push(office)
-    [office, "answers", "the", "notice", ..] | [_, "hears", "that", office, "has", ..] =>
-      expect @knows(office)
-    [office, "refuses", "slip", serial, "for", action, "since", "it's", "withdrawn"] => {
+    :sends_notice(to) => @notified.push(to)
+    :answers_notice => expect @knows(office)
+    :hears_receipt(from) => expect @knows(from)
+    :refuses_as_withdrawn(serial, action) => {
       expect @must_stop(office) and not action.starts_with("un")
-      @refused.add("{office} {serial}")
+      @refusals.add(Answer { office, serial })
     }
-    [office, "refuses", "slip", serial, "for", action] => {
+    :refuses(serial, action) => {
       expect not @must_stop(office) or action.starts_with("un")
-      @refusals.add("{action} by {office}")
-      @refused.add("{office} {serial}")
+      @refused_work.add(Work { action, office })
+      @refusals.add(Answer { office, serial })
     }
-    [sender, "offers", "slip", _, "to", recipient, "for", action] => {
-      expect @holder == sender
-      office = if recipient == "itself" { sender } else { recipient }
-      expect not @refusals.has("{action} by {office}")
-      step = @steps.first_where(step => step.name == action) else {
-        expect @has_halted() and @standing.last() == "{action.trim_prefix("un")} by {office}"
-        return
-      }
-
-      expect not @is_withdrawn
-      choice = step.offices.find_where(name => name == office) else panic("not its office")
-      expect step.offices[..choice].all(earlier => @refusals.has("{action} by {earlier}"))
+    :offers(_, to, action) => {
+      expect @holder == office
+      @check_offer(Work { action, office: to else office })
     }
-    [office, "accepts", "slip", serial, "and", "does", name] => {
+    :does(serial, name) => {
       expect not @is_unwinding and not @done.has(name) and not @must_stop(office)
       expect @next_step() is some(step) and step.name == name
       if @steps.any(step => step.name == name and not step.is_reversible) {
@@ -124,37 +121,53 @@ fn Audit.read(edit self, words: [Str]) {
       }
 
       @done.add(name)
-      @standing.push("{name} by {office}")
-      @accepted.add("{office} {serial},")
-      @work.add("  {name} by {office}\n")
+      @standing.push(Work { action: name, office })
+      @acceptances.add(Answer { office, serial })
+      @work.push(Work { action: name, office })
     }
-    [office, "accepts", "slip", serial, "and", "undoes", name, "with", undo] => {
-      expect @can_go_back and @standing.pop() == "{name} by {office}"
+    :undoes(serial, name, undo) => {
+      expect @can_go_back and @standing.pop() == Work { action: name, office }
       @is_unwinding = true
-      @accepted.add("{office} {serial},")
-      @work.add("  {undo} by {office}\n")
+      @acceptances.add(Answer { office, serial })
+      @work.push(Work { action: undo, office })
     }
-    [sender, "hears", "that", office, "refused", "slip", serial] => {
-      expect @holder == sender and @refused.has("{office} {serial}")
-      if @is_offering_step and @must_stop(sender) { @is_withdrawn = true }
+    :hears_refusal(from, serial) => {
+      expect @holder == office and @refusals.has(Answer { office: from, serial })
+      if @is_offering_step and @must_stop(office) { @is_withdrawn = true }
     }
-    [_, "hears", "that", office, "accepted", "slip", serial, "and", "drops", ..] =>
-      expect @accepted.has("{office} {serial}")
-    [office, "is", "told", "by", "a", "person", "to", "try", named] => {
+    :hears_acceptance(from, serial) => expect @acceptances.has(Answer { office: from, serial })
+    :is_told_to_try(named) => {
       expect @holder == office
-      (action, offices) = @refused_work()
-      start = if named == "again" {
+      choices = @ways_to_resume()
+      start = if named is none {
         0
       } else {
-        offices.find_where(name => name == named) else panic("not its office")
+        choices.find_where(work => work.office == named) else panic("not its office")
       }
 
-      for asked in offices[start..] { expect @refusals.swap_remove("{action} by {asked}") }
+      for work in choices[start..] { expect @refused_work.swap_remove(work) }
     }
-    [office, "can't", "send", "the", "slip", "to", named, ..] =>
-      expect @holder == office and @refused_work().1.all(name => "{name}," != named)
+    :cannot_send(to) =>
+      expect @holder == office and @ways_to_resume().all(work => work.office != to)
     else => {}
   }
+}
+
+fn Audit.check_offer(self, asked: Work) {
+  expect not @refused_work.has(asked)
+  step = @steps.first_where(step => step.name == asked.action) else {
+    expect @has_halted() and @standing.last() is some(last) and undo_of(last) == asked
+    return
+  }
+
+  expect not @is_withdrawn
+  choices = choices_for(step)
+  choice = choices.find(asked) else panic("not its office")
+  expect choices[..choice].all(earlier => @refused_work.has(earlier))
+}
+
+fn choices_for(step: Step) -> List<Work> {
+  step.offices.map(office => Work { action: step.name, office })
 }
 
 fn Audit.knows(self, office: Str) -> Bool { @knowing.any(name => name == office) }
@@ -167,22 +180,18 @@ fn Audit.next_step(self) -> Step? {
 }
 
 fn Audit.is_next_step_refused(self) -> Bool {
-  @next_step() is some(step)
-    and step.offices.all(office => @refusals.has("{step.name} by {office}"))
+  @next_step() is some(step) and choices_for(step).all(work => @refused_work.has(work))
 }
 
-// What a waiting slip waits for, and the offices that could do it. If it can go back, that's an
+// What a waiting slip waits for, at each office that could do it. If it can go back, that's an
 // undo.
-fn Audit.refused_work(self) -> (Text, List<Text>) {
+fn Audit.ways_to_resume(self) -> List<Work> {
   expect @has_halted()
-  if not @can_go_back {
-    step = @next_step() else panic("a completed slip doesn't wait")
-    return (step.name, step.offices)
+  if @can_go_back {
+    return [undo_of(@standing.last() else panic("an unwound slip doesn't wait"))]
   }
 
-  [name, "by", office] =
-    @standing[@standing.size - 1].words().list()[..] else panic("it's STEP by OFFICE")
-  ("un{name}", [office])
+  choices_for(@next_step() else panic("a completed slip doesn't wait"))
 }
 
 fn Audit.check_ending(self, ending: Str, desk: Str, gone: Set<Text>) {
@@ -197,7 +206,7 @@ fn Audit.check_ending(self, ending: Str, desk: Str, gone: Set<Text>) {
     expect gone.has(holder) or gone.has(errand.cut(' ').0)
   } else if @standing.last() is some(last) {
     expect ending.starts_with("waiting for a person at {holder},") and @has_halted()
-    expect not @can_go_back or @refusals.has("un{last}")
+    expect not @can_go_back or @refused_work.has(undo_of(last))
   } else if @is_withdrawn {
     expect ending == "withdrawn"
   } else {

@@ -3,7 +3,7 @@ import random
 import ./audit { audit, audit_withdrawal_remarks }
 import ./coordinator { Application, Closings, Refusal, Resume, Step }
 import ./plays { play }
-import ./reader { read_printout }
+import ./reader { Printout, read_printout }
 import ./repeats
 import ./timekeeper
 
@@ -125,20 +125,13 @@ fn draw_withdrawals(edit rng: random.Rng) -> Text {
   text
 }
 
-// Returns the output, once its timing and its remarks on withdrawals have been checked.
-fn play_and_judge(lines: Str, seed: Int) -> Text {
-  output = play("offices {offices.join(" ")}\n{lines}", seed)
-  printout = read_printout(output, offices)
+// Returns what was printed, once its timing and its remarks on withdrawals have been checked.
+fn play_and_judge(lines: Str, seed: Int) -> Printout {
+  printout = read_printout(play("offices {offices.join(" ")}\n{lines}", seed), offices)
   timekeeper.check(printout)
   repeats.check(printout)
-  audit_withdrawal_remarks(lines, output)
-  output
-}
-
-// An application's part of the summary, without its name.
-fn summary_of(output: Str, application: Str) -> Text {
-  rest = output.cut_text("\n{application}: ").1 else panic("every application is summed up")
-  "{rest.cut_text("\n\n").0.trim_end()}\n"
+  audit_withdrawal_remarks(lines, printout)
+  printout
 }
 
 fn compare_with_coordinator(edit rng: random.Rng, closings: Closings) {
@@ -149,9 +142,9 @@ fn compare_with_coordinator(edit rng: random.Rng, closings: Closings) {
   closing_lines = closings
     .map((office, round) => "crash {office} at {round * round_ticks} down forever\n")
     .join("")
-  output = play_and_judge(closing_lines + town.lines + refusal_lines + draw_mishaps(edit rng), 0)
+  printout = play_and_judge(closing_lines + town.lines + refusal_lines + draw_mishaps(edit rng), 0)
   for application in town.applications {
-    expect summary_of(output, application.name)
+    expect printout.summaries[application.name]
       == coordinator.summary(application, town.steps, refusals, closings)
   }
 }
@@ -183,11 +176,11 @@ test "a slip that's resumed at a named office goes where a coordinator would hav
     }
   }
 
-  output = play_and_judge(lines, 0)
+  printout = play_and_judge(lines, 0)
   for application in town.applications {
-    summary = summary_of(output, application.name)
-    expect summary == coordinator.summary(application, town.steps, refusals, Map())
-    audit(output, offices, application, town.steps, summary)
+    expect printout.summaries[application.name]
+      == coordinator.summary(application, town.steps, refusals, Map())
+    audit(printout, offices, application, town.steps)
   }
 }
 
@@ -205,16 +198,20 @@ test "a withdrawal stops a slip where a coordinator would have stopped it" (seed
     }
   }
 
-  output =
+  printout =
     play_and_judge(lines + draw_mishaps(edit rng) + draw_mishaps(edit rng, withdrawal_kinds), 0)
   for application in town.applications {
-    expect summary_of(output, application.name)
+    expect printout.summaries[application.name]
       == coordinator.summary(application, town.steps, refusals, Map())
   }
 }
 
-// Returns the output.
-fn audit_chaos(edit rng: random.Rng, seed: Int, more_lines: Str, has_withdrawals: Bool) -> Text {
+fn audit_chaos(
+  edit rng: random.Rng,
+  seed: Int,
+  more_lines: Str,
+  has_withdrawals: Bool,
+) -> Printout {
   town = draw_town(edit rng)
   var text = "{more_lines}{town.lines}chaos {rng.below(40)} percent until 1000\n"
   if has_withdrawals { text.add(draw_withdrawals(edit rng)) }
@@ -224,18 +221,17 @@ fn audit_chaos(edit rng: random.Rng, seed: Int, more_lines: Str, has_withdrawals
     }
   }
 
-  output = play_and_judge(text, seed)
-  for application in town.applications {
-    audit(output, offices, application, town.steps, summary_of(output, application.name))
-  }
+  printout = play_and_judge(text, seed)
+  for application in town.applications { audit(printout, offices, application, town.steps) }
 
-  output
+  printout
 }
 
 test "every trace of chaos keeps the rules, and every slip comes to rest" (seed: u32) {
   var rng = random.new(seed)
-  expect not audit_chaos(edit rng, seed, "", has_withdrawals: each(false, true))
-    .contains("down for good")
+  printout = audit_chaos(edit rng, seed, "", has_withdrawals: each(false, true))
+  expect printout.lines.all(line => line.event is not :crashes(none))
+  expect offices.all(office => not printout.calls_closed(office))
 }
 
 test "an office can go down for good at any moment, and the rules still hold" (seed: u32) {
@@ -268,7 +264,7 @@ test "a crowd of short outages keeps time" (seed: u32) {
 
 // The crash hides the first offer of the undo, and the holder learns before that undo is refused.
 test "a slip that turned back just before a crash and a withdrawal stays unwound" {
-  output = play_and_judge(
+  printout = play_and_judge(
     """
       step step0 by north undo unstep0
       step step1 by east undo unstep1
@@ -285,7 +281,6 @@ test "a slip that turned back just before a crash and a withdrawal stays unwound
     Step { name: "step0", offices: ["north"], is_reversible: true },
     Step { name: "step1", offices: ["east"], is_reversible: true },
   ]
-  summary = summary_of(output, "cafe")
-  expect summary.starts_with("unwound")
-  audit(output, offices, Application { name: "cafe", desk: "north", resumes: [] }, steps, summary)
+  expect printout.summaries["cafe"].starts_with("unwound")
+  audit(printout, offices, Application { name: "cafe", desk: "north", resumes: [] }, steps)
 }
