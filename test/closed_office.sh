@@ -1,8 +1,18 @@
 #!/bin/sh
 # Plays scripts in which many slips wait on an office that has closed for good. Each takes seconds,
 # and would take minutes if the repeats that the trace doesn't show were played one by one.
+#
+# The checksums come from a build that does play every repeat. If the trace is meant to change, make
+# them again that way, which takes some minutes:
+#
+# 1. In src/backlogs.stet, add `and false` to the result of `is_front_hidden`, and run `stet build`.
+# 2. In an empty folder, run `PROGRAM=PROJECT/tmp/main sh PROJECT/test/closed_office.sh --checksums`.
+# 3. Copy what it prints into the `check` lines, and undo the edit.
 set -eu
-ulimit -t 40
+. "$(dirname "$0")/helpers.sh"
+
+mode=${1:-}
+[ "$mode" = --checksums ] || ulimit -t 40
 
 # desks COUNT
 desks() {
@@ -18,9 +28,13 @@ restarts() {
   }'
 }
 
-# check SCRIPT CHECKSUM: the checksums come from playing every repeat.
+# check SCRIPT CHECKSUM
 check() {
   sum=$("$PROGRAM" "$1" | cksum)
+  if [ "$mode" = --checksums ]; then
+    echo "check $1 '$sum'"
+    return
+  fi
   [ "$sum" = "$2" ] || { echo "$1 printed something else: $sum"; exit 1; }
 }
 
@@ -47,6 +61,9 @@ check chaos '3651062989 65561333'
 } > answers
 check answers '1464851989 69644154'
 
+# The rest have no checksums.
+[ "$mode" != --checksums ] || exit 0
+
 # Two offers to an open office are 50,000 turns apart, and every answer to either crashes the desk.
 {
   desks 2
@@ -56,3 +73,7 @@ check answers '1464851989 69644154'
   seq 0 99999 | awk '{ print "submit shop" $1 " to desk0 for " ($1 % 50000 ? "reserve" : "file") }'
 } > laps
 [ "$("$PROGRAM" laps | grep -c 'desk0 *restarts')" = 200000 ]
+
+# One desk restarts again and again, with a backlog of offers or of notices.
+play stuck 'crash registry at 0 down forever' "$rush" 'crash desk at T down 2'
+play completed 'crash annex at 0 down forever' "$rush" 'withdraw shopN at 0' 'crash desk at T down 2'
