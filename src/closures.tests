@@ -250,3 +250,26 @@ test "late answers from a closed office still count after their desk has restart
 
     """
 }
+
+// The registry passes the shop's slip back to the desk, and closes. So the desk's hidden offer is
+// answered by an offer, and not by an acceptance.
+test "an offer whose slip has come back takes no tick of the next backlog" {
+  output = play("""
+    offices desk registry annex
+    step reserve by registry undo release
+    step file by desk undo unfile
+    step check by annex undo uncheck
+    submit farm to desk for reserve
+    submit shop to desk for reserve file
+    submit cafe to desk for check
+    lose acceptance from registry times 2
+    delay offer by 20 from registry
+    lose offer to annex until 30
+    crash registry at 2 down forever
+    crash desk at 8 down 2
+    crash desk at 28 down 2
+    """)
+  expect output.contains("  12  cafe  desk      has no answer")
+  expect output.contains("  22  shop  desk      accepts slip 2 and does file")
+  expect output.contains("  31  cafe  desk      has no answer")
+}
