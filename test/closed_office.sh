@@ -6,7 +6,8 @@
 # them again that way, which takes some minutes:
 #
 # 1. In src/backlogs.stet, add `and false` to the result of `is_front_hidden`, and run `stet build`.
-# 2. In an empty folder, run `PROGRAM=PROJECT/tmp/main sh PROJECT/test/closed_office.sh --checksums`.
+# 2. In an empty folder, with the project's path for DIR, run
+#    `PROGRAM=DIR/tmp/main sh DIR/test/closed_office.sh --checksums`.
 # 3. Copy what it prints into the `check` lines, and undo the edit.
 set -eu
 . "$(dirname "$0")/helpers.sh"

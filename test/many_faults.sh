@@ -1,6 +1,6 @@
 #!/bin/sh
-# Plays scripts that have many applications, and as many crashes or other faults. Each takes a second
-# or two, and would take minutes if the cost of one of them grew with the number of the others.
+# Plays scripts that have many applications, and as many crashes or other faults. Each takes
+# seconds, and would take minutes if the cost of one of them grew with the number of the others.
 set -eu
 . "$(dirname "$0")/helpers.sh"
 
